@@ -1,0 +1,14 @@
+test "the normal form has just the parts that are known" {
+  full = CaseNumber { office: 1, year: 4, kind: :cv, serial: 1234 }
+  expect Docket.case(:nysd, full).normal_form() == "nysd 1:04-cv-1234"
+  expect Docket.case(:nysd, CaseNumber { ..full, office: none }).normal_form() == "nysd 04-cv-1234"
+  expect Docket.case(:ca2, CaseNumber { year: 3, serial: 5123 }).normal_form() == "ca2 03-5123"
+  expect Docket.mdl(875).normal_form() == "jpml mdl-875"
+}
+
+expect read("nysd 1:04-cv-01234")?.normal_form() == "nysd 1:04-cv-1234"
+
+test "anything else isn't a docket" {
+  expect read(each("", "nysd", "nysd 1234", "nysd 04-xx-1", "nysd 04-cv-1-JSR")) is none
+  expect read(each("nyc 04-1", "nysd mdl-875", "jpml 04-1", "nysd 2004-1", "nysd 04--1")) is none
+}
