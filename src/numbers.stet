@@ -1,0 +1,156 @@
+// Reads a docket number as briefs write it, such as "No. 94 Civ. 1234" or "MDL No. 875".
+import ./dockets { CaseNumber, Kind, Office, Serial, Year }
+import ./tokens { Cursor }
+
+pub type Number = case(CaseNumber) | mdl(Serial)
+
+// A number was found, but reading it would be a guess, as with "04-cv-12l4" from a scanned page.
+pub data Garbled {}
+
+// A longer spelling comes before any that it begins with.
+const kind_spellings: List<(Text, Kind)> = [
+  ("civilaction", :cv),
+  ("civilcase", :cv),
+  ("civil", :cv),
+  ("civaction", :cv),
+  ("civact", :cv),
+  ("civa", :cv),
+  ("civ", :cv),
+  ("cv", :cv),
+  ("ca", :cv),
+  ("c", :cv),
+  ("criminalaction", :cr),
+  ("criminalcase", :cr),
+  ("criminal", :cr),
+  ("crima", :cr),
+  ("crim", :cr),
+  ("cr", :cr),
+  ("mdl", :md),
+  ("md", :md),
+  ("misc", :mc),
+  ("mc", :mc),
+  ("mj", :mj),
+]
+
+// Returns the number that begins at the cursor, and passes it. Pages and dates look like "94-12"
+// too, so that's a number only after a label or a kind, or where `allows_bare` is true.
+pub fn eat_number(edit cursor: Cursor, allows_bare: Bool) -> Number? {
+  var mdl = cursor
+  if eat_mdl(edit mdl) is some(serial) {
+    cursor = mdl
+    return :mdl(serial)
+  }
+
+  var case = cursor
+  number = try eat_case_number(edit case, allows_bare)
+  cursor = case
+  :case(number)
+}
+
+fn eat_mdl(edit cursor: Cursor) -> Serial? {
+  if not cursor.eat("mdl") { return none }
+  _ = eat_label(edit cursor)
+  _ = cursor.eat("-")
+  serial = try eat_serial(edit cursor)
+  if sees_dash_and_digits(cursor) { none } else { serial }
+}
+
+fn eat_case_number(edit cursor: Cursor, allows_bare: Bool) -> CaseNumber? {
+  // After another word, "C" or "MD" is more likely the end of a name, as in "Jones P.C. No. 94-12".
+  is_name = cursor.sees(:word, -1) and cursor.peek() is some(token) and token.text.size <= 2
+  var leading_kind = if is_name and not allows_bare { none } else { eat_kind(edit cursor) }
+  has_label = eat_label(edit cursor)
+  if has_label { leading_kind = eat_kind(edit cursor) else leading_kind }
+  if leading_kind is not none { _ = cursor.eat("-") }
+
+  office = eat_office(edit cursor)
+  year = try year_of(try cursor.eat_digits())
+  has_dash = cursor.eat("-")
+  inner_kind = eat_kind(edit cursor)
+  if inner_kind is not none {
+    _ = cursor.eat("-")
+  } else if not has_dash or not (has_label or leading_kind is not none or allows_bare) {
+    return none
+  }
+
+  serial = try eat_serial(edit cursor)
+  kind = inner_kind else leading_kind else trailing_kind(cursor)
+
+  // In a criminal case this picks a defendant. Elsewhere it may be a range of cases, or a date.
+  if sees_dash_and_digits(cursor) and kind != :cr { fail Garbled {} }
+  CaseNumber { office, year, kind, serial }
+}
+
+// Passes words such as "Case No.", and returns whether there were any.
+pub fn eat_label(edit cursor: Cursor) -> Bool {
+  has_noun = cursor.eat_any(["case", "docket"])
+  has_sign = cursor.eat_any(["no", "nos", "number", "#"])
+  if has_noun or has_sign { _ = cursor.eat(":") }
+  has_noun or has_sign
+}
+
+pub fn eat_kind(edit cursor: Cursor) -> Kind? {
+  for (spelling, kind) in kind_spellings {
+    if cursor.eat(spelling) { return kind }
+  }
+
+  none
+}
+
+// Some courts put the kind last, as in "04-20123-CIV-MORENO".
+fn trailing_kind(cursor: Cursor) -> Kind? {
+  var rest = cursor
+  if rest.eat_any(["-civ", "-cv"]) {
+    :cv
+  } else if rest.eat_any(["-crim", "-cr"]) {
+    :cr
+  } else {
+    none
+  }
+}
+
+// Passes the "1:" of "1:04-cv-12", or the "1-" of "1-04-cv-12".
+fn eat_office(edit cursor: Cursor) -> Office? {
+  var rest = cursor
+  digits = try rest.eat_digits()
+  has_separator = rest.eat(":") or (digits.size == 1 and rest.eat("-"))
+  if not has_separator or not rest.sees_joined(:digits) { return none }
+  office = try Office.of(try digits.parse_digits(10))
+  cursor = rest
+  office
+}
+
+fn year_of(digits: Str) -> Year? {
+  if digits.size != 2 and not is_full_year(digits) { return none }
+  (try digits.parse_digits(10)) % 100
+}
+
+fn is_full_year(digits: Str) -> Bool {
+  digits.size == 4 and (digits.starts_with("19") or digits.starts_with("20"))
+}
+
+fn eat_serial(edit cursor: Cursor) -> Serial? {
+  digits = try cursor.eat_digits()
+  if sees_more_of_serial(cursor) { fail Garbled {} }
+  digits.parse_digits(10) else fail Garbled {}
+}
+
+// Is true after the "12" of "12 34", "12,345", "12l4" or "12O", each of which is a damaged serial.
+fn sees_more_of_serial(cursor: Cursor) -> Bool {
+  next = cursor.peek() else return false
+  match next.class {
+    // A year, or the "2d" of "2d Cir.", may follow a serial.
+    :digits => not is_full_year(next.text) and not cursor.sees_joined(:word, 1)
+    :word => next.is_joined
+      and (cursor.sees_joined(:digits, 1) or next.text.bytes.all(letter => "OoIl".has(letter)))
+    :mark => next.text is "," | "\u{fffd}"
+      and cursor.peek(1) is some(after)
+      and after.class is :digits
+      and after.is_joined
+      and not (next.text == "," and is_full_year(after.text))
+  }
+}
+
+fn sees_dash_and_digits(cursor: Cursor) -> Bool {
+  cursor.sees_mark("-") and cursor.sees_joined(:digits, 1)
+}

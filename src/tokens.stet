@@ -1,0 +1,88 @@
+// Splits a citation into words, runs of digits and marks. Spaces and periods only separate them.
+import unicode
+
+pub type Class = word | digits | mark
+
+// `is_joined` is true if no space or period comes between this token and the one before it.
+pub data Token { class: Class, text: Text, is_joined: Bool }
+
+pub fn split(citation: Str) -> List<Token> {
+  var tokens = List<Token>(), is_joined = false
+
+  // Text from a word processor has no-break spaces, soft hyphens and several kinds of dash.
+  for char in unicode.nfkc(citation).chars {
+    if unicode.is_default_ignorable(char) { continue }
+    if char.is_space() or char == '.' {
+      is_joined = false
+      continue
+    }
+
+    class = class_of(char)
+    if is_joined
+        and class is not :mark
+        and edit tokens.last() is some(last)
+        and last.class == class {
+      last.text.push_char(char)
+    } else {
+      tokens.push(Token { class, text: if is_dash(char) { "-" } else { "{char}" }, is_joined })
+    }
+
+    is_joined = true
+  }
+
+  tokens
+}
+
+fn class_of(char: Char) -> Class {
+  if char.is_digit() { :digits } else if unicode.is_letter(char) { :word } else { :mark }
+}
+
+fn is_dash(char: Char) -> Bool { char is '\u{2010}'..='\u{2015}' | '\u{2212}' }
+
+// A position in a citation. To try a reading that may not fit, advance a copy.
+pub type Cursor { tokens: [Token], at: Int = 0 }
+
+pub fn Cursor.new(tokens: [Token]) -> Cursor { Cursor { tokens } }
+
+pub fn Cursor.is_at_start(self) -> Bool { @at == 0 }
+
+// Returns the token that's `offset` places after the next one, or before it if that's negative.
+pub fn Cursor.peek(self, offset: Int = 0) -> read Token? { @tokens.get(@at + offset) }
+
+pub fn Cursor.sees(self, class: Class, offset: Int = 0) -> Bool { @peek(offset)?.class == class }
+
+pub fn Cursor.sees_mark(self, mark: Str, offset: Int = 0) -> Bool { @peek(offset)?.text == mark }
+
+pub fn Cursor.sees_joined(self, class: Class, offset: Int = 0) -> Bool {
+  @peek(offset) is some(token) and token.class == class and token.is_joined
+}
+
+pub fn Cursor.advance(edit self, count: Int = 1) { @at += count }
+
+// Passes the tokens that spell `spelling`, which is in lower case. So "mdl" matches "M.D.L.".
+pub fn Cursor.eat(edit self, spelling: Str) -> Bool {
+  var rest = spelling, count = 0
+  while not rest.is_empty() {
+    token = @peek(count) else return false
+    rest = rest.strip_prefix(token.text.lower_ascii()) else return false
+    count += 1
+  }
+
+  @advance(count)
+  true
+}
+
+pub fn Cursor.eat_any(edit self, spellings: [Str]) -> Bool {
+  for spelling in spellings {
+    if @eat(spelling) { return true }
+  }
+
+  false
+}
+
+pub fn Cursor.eat_digits(edit self) -> Text? {
+  token = try @peek()
+  if token.class is not :digits { return none }
+  @advance()
+  token.text
+}
