@@ -2,7 +2,9 @@
 import ./dockets { CaseNumber, Kind, Office, Serial, Year }
 import ./tokens { Cursor }
 
-pub type Number = case(CaseNumber) | mdl(Serial)
+// A case's number is read for each sort of court. In a court of appeals, "C.A." stands for the
+// court and not for "Civil Action", and the "-cv" of "03-5123-cv" is no part of the number.
+pub type Number = case(in_district: CaseNumber, on_appeal: CaseNumber) | mdl(Serial)
 
 // A number was found, but reading it would be a guess, as with "04-cv-12l4" from a scanned page.
 pub data Garbled {}
@@ -44,7 +46,7 @@ pub fn eat_number(edit cursor: Cursor, allows_bare: Bool) -> Number? {
   var case = cursor
   number = try eat_case_number(edit case, allows_bare)
   cursor = case
-  :case(number)
+  number
 }
 
 fn eat_mdl(edit cursor: Cursor) -> Serial? {
@@ -55,7 +57,9 @@ fn eat_mdl(edit cursor: Cursor) -> Serial? {
   if sees_dash_and_digits(cursor) { none } else { serial }
 }
 
-fn eat_case_number(edit cursor: Cursor, allows_bare: Bool) -> CaseNumber? {
+fn eat_case_number(edit cursor: Cursor, allows_bare: Bool) -> Number? {
+  says_ca = cursor.sees_spelling("ca")
+
   // After another word, "C" or "MD" is more likely the end of a name, as in "Jones P.C. No. 94-12".
   is_name = cursor.sees(:word, -1) and cursor.peek() is some(token) and token.text.size <= 2
   var leading_kind = if is_name and not allows_bare { none } else { eat_kind(edit cursor) }
@@ -78,7 +82,9 @@ fn eat_case_number(edit cursor: Cursor, allows_bare: Bool) -> CaseNumber? {
 
   // In a criminal case this picks a defendant. Elsewhere it may be a range of cases, or a date.
   if sees_dash_and_digits(cursor) and kind != :cr { fail Garbled {} }
-  CaseNumber { office, year, kind, serial }
+  number = CaseNumber { office, year, kind, serial }
+  appeal_kind = if says_ca { inner_kind } else { inner_kind else leading_kind }
+  :case(in_district: number, on_appeal: CaseNumber { ..number, kind: appeal_kind })
 }
 
 // Passes words such as "Case No.", and returns whether there were any.

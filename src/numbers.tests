@@ -5,7 +5,7 @@ fn number_in(text: Str, allows_bare: Bool = false) -> Text {
   all_tokens = tokens.split(text)
   var cursor = Cursor.new(all_tokens)
   match eat_number(edit cursor, allows_bare) {
-    some(:case(number)) => Docket.case(:nysd, number).number()
+    some(:case(number, _)) => Docket.case(:nysd, number).number()
     some(:mdl(serial)) => Docket.mdl(serial).number()
     none => ""
   }

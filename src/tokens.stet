@@ -72,6 +72,11 @@ pub fn Cursor.eat(edit self, spelling: Str) -> Bool {
   true
 }
 
+pub fn Cursor.sees_spelling(self, spelling: Str) -> Bool {
+  var rest = self
+  rest.eat(spelling)
+}
+
 pub fn Cursor.eat_any(edit self, spellings: [Str]) -> Bool {
   for spelling in spellings {
     if @eat(spelling) { return true }

@@ -1,0 +1,98 @@
+fn normal(citation: Str) -> Text { normalize(citation).normal_form() }
+
+test "the court may come before or after the number" {
+  citation = each(
+    "S.D.N.Y. 94-cv-1234",
+    "SDNY, 94 Civ. 1234",
+    "NYSD 94CV01234",
+    "94-cv-1234 S.D.N.Y.",
+    "94-cv-1234-JSR-HBP SDNY",
+    "No. 94 Civ. 1234 (JSR) (S.D.N.Y. Mar. 3, 1995)",
+    "Southern District of New York Civil Action No. 94-1234",
+    "Smith v. Jones, No. 94 Civ. 1234, 1995 WL 123456, at *11-12 (S.D.N.Y. filed May 1, 1994).",
+    "  nysd  94\u{2013}cv\u{2013}1234\r",
+  )
+  expect normal(citation) == "nysd 94-cv-1234"
+}
+
+expect normal("Doe v. Roe, No. 03-5123-cv (2d Cir. 2004)") == "ca2 03-5123"
+expect normal(each("C.A. No. 03-5123 (10th Cir.)", "CA10 03-5123")) == "ca10 03-5123"
+expect normal(each("MDL 875", "In re Asbestos, MDL No. 875 (E.D. Pa.)")) == "jpml mdl-875"
+expect normal("In re Asbestos, MDL No. 875, No. 2:91-cv-12 (E.D. Pa.)") == "paed 2:91-cv-12"
+
+test "a district court's number isn't turned into an appeal's" {
+  expect normal("{each("No. 04-cv-12", "Civ. No. 04-12")}, aff'd (2d Cir. 2005)") == "ca2 04-cv-12"
+}
+
+test "the end of a name isn't a kind of case" {
+  expect normal("D.S.C. 04-12") == "scd 04-12"
+  expect normal("D. Md. No. 04-12") == "mdd 04-12"
+  expect normal("Doe v. Roe, P.C. No. 04-12 (D. Md.)") == "mdd 04-12"
+}
+
+test "a party or a judge isn't a court" {
+  expect normal("Med. Ctr. v. Mad Dog, No. 04-12 (DNH) (N.D.N.Y.)") == "nynd 04-12"
+  expect normalize("04-cv-12{each("-DNH", " (DNH)", " DNH")}") fails :no_court
+  expect normal("04-cv-12 (D.N.H.)") == "nhd 04-cv-12"
+}
+
+test "a bankruptcy or state court isn't taken for a federal one of a similar name" {
+  court = each(
+    "Bankr. S.D.N.Y.",
+    "B.A.P. 9th Cir.",
+    "9th Cir. BAP",
+    "Cal. Super. Ct.",
+    "Bankruptcy Court for the Southern District of New York",
+  )
+  expect normalize("No. 04-12 ({court} 2004)") fails :no_court
+}
+
+test "pages, dates and filings aren't dockets" {
+  expect normalize("Doe v. Roe, 123 F. Supp. 45, 47-48 (S.D.N.Y. 1999-2000)") fails :no_number
+  expect normal("No. 04-cv-12, ECF No. 15-3 (D. Mass. 03-04-2004)") == "mad 04-cv-12"
+}
+
+test "a citation of two dockets is refused" {
+  expect normalize(
+    "Nos. 04-12{each(", ", " & ", ", and ", " (JSR), ")}04-13 (D. Mass.)"
+  ) fails :several_numbers
+  expect normalize("No. 04-12 (D. Mass.), aff'd, No. 05-99 (1st Cir.)") fails :several_numbers
+  expect normalize("No. 04-12 (D. Mass.), aff'd, 12 F.3d 4 (1st Cir.)") fails :several_courts
+  expect normalize("No. 04-cv-12l4 (D. Mass.)") fails :garbled_number
+}
+
+test "every court is found in a citation" {
+  for court in Court.all {
+    for name in [court.abbreviation, court.title] {
+      expect normal("Doe v. Roe, No. 04-12 ({name} Mar. 3, 2004)") == "{court.name} 04-12"
+      expect normal("{name} 04-12") == "{court.name} 04-12"
+    }
+  }
+}
+
+test "a normal form means the same when it's read loosely" (docket: Docket) {
+  expect find_mentions(docket.normal_form()).docket() == docket
+}
+
+table Piece | text: Str {
+  court     | "S.D.N.Y."
+  circuit   | "2d Cir."
+  label     | "No. "
+  kind      | "cv"
+  mdl       | "MDL"
+  office    | "1:"
+  year      | "04"
+  serial    | "0012"
+  dash      | "-"
+  space     | " "
+  open      | "("
+  close     | ")"
+}
+
+test "any jumble is refused, or is the same when it's normalized again" (
+  pieces: List<Piece>,
+  tail: Text,
+) {
+  once = normal(pieces.map(piece => piece.text).join("") + tail) catch _ { return }
+  expect normal(once) == once
+}
