@@ -41,6 +41,17 @@ fn CaseNumber.after_dash(self) -> Text {
 
 pub fn Docket.normal_form(self) -> Text { "{@court_id()} {@number()}" }
 
+// Is true if this is `cited`, with any parts that the citation left out filled in.
+pub fn Docket.completes(self, cited: Docket) -> Bool {
+  match (self, cited) {
+    (:case(court, full), :case(cited_court, short)) => court == cited_court
+      and (full.year, full.serial) == (short.year, short.serial)
+      and (short.office is none or short.office == full.office)
+      and (short.kind is none or short.kind == full.kind)
+    else => self == cited
+  }
+}
+
 // Reads a docket that's in normal form, apart from any leading zeros.
 pub fn read(text: Str) -> Docket? {
   (court_id, some(number)) = text.cut(' ') else return none

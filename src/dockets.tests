@@ -12,3 +12,16 @@ test "anything else isn't a docket" {
   expect read(each("", "nysd", "nysd 1234", "nysd 04-xx-1", "nysd 04-cv-1-JSR")) is none
   expect read(each("nyc 04-1", "nysd mdl-875", "jpml 04-1", "nysd 2004-1", "nysd 04--1")) is none
 }
+
+fn completes(full: Str, cited: Str) -> Bool {
+  (some(a), some(b)) = (read(full), read(cited)) else panic("both are dockets")
+  a.completes(b)
+}
+
+test "a docket completes only a citation that agrees with it" {
+  full = "nysd 1:04-cv-12"
+  expect completes(full, each(full, "nysd 04-cv-12", "nysd 1:04-12", "nysd 04-12"))
+  expect not completes(full, each("nyed 04-12", "nysd 2:04-12", "nysd 05-12", "nysd 04-cr-12"))
+  expect not completes(full, each("nysd 04-13", "jpml mdl-12"))
+  expect not completes("nysd 04-12", full)
+}
