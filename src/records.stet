@@ -1,15 +1,34 @@
 // A docket's lineage records, and what they say about where its case went next.
+import json { Json }
 import time { Date }
 import ./dockets { Docket }
 
 // A record may name something that isn't a federal docket, such as a case in a state court.
 pub type Place = docket(Docket) | elsewhere(Text)
 
+pub Place is Shown {
+  fn text(self) -> Text {
+    match self {
+      :docket(docket) => docket.normal_form()
+      :elsewhere(name) => name
+    }
+  }
+}
+
+pub Place is FromText {
+  fn read(text: Str) -> Place? {
+    if dockets.read(text) is some(docket) { Place.docket(docket) } else { Place.elsewhere(text) }
+  }
+}
+
 pub type Record = transfer(Handover) | remand(Handover) | consolidation(Consolidation)
 pub data Handover { date: Date, from: Place, to: Place }
 
 // Courts often list the lead case among the members too.
 pub data Consolidation { date: Date, lead: Place, members: List<Place> }
+
+// A record of any other type fails to decode. Skipping it could hide a move.
+pub Record is Json { tag = :member("type") }
 
 pub type MoveKind = transferred | remanded | consolidated
 pub data Move { kind: MoveKind, date: Date, to: Place }
