@@ -1,21 +1,44 @@
 // The client of the lineage server, whose API is in README.md.
 import json { Json }
+import rate_limit
 import web
 import ./chains { Answer, Stop }
 import ./dockets { Docket }
+import ./rates { Rate }
 import ./records { Place, Record }
 
-pub type Server { api: web.Client }
+pub type Server { api: web.Client, gap: Duration }
 
-pub fn Server.new(site: web.Site) -> Server { Server { api: web.Client { site } } }
+pub fn Server.new(site: web.Site, rate: Rate) -> Server {
+  // When a reused connection breaks, the client sends the request again at once, out of turn.
+  network = web.Network { reuse: :never }
+  Server { api: web.Client { site, network }, gap: rate.gap() }
+}
+
+// Gives each request its turn. Provide it with `new_pace`.
+pub locked port Pace = rate_limit.Limiter
+
+pub fn new_pace(rate: Rate) -> rate_limit.Limiter {
+  var pace = rate_limit.Limiter.new(rate_limit.WindowLimit { n: rate.requests, per: rate.per })
+  pace.pause(rate.gap())  // An earlier run may have just made a request.
+  pace
+}
 
 // The largest consolidations have hundreds of thousands of members, which may not fit in the
 // client's default of 16 MiB.
 const max_reply_bytes = 1 << 28
 
+// Pace does the waiting for Retry-After, so that it also holds back the next docket's request.
+const retry = web.Retry { first_delay: 1s, max_delay: 4s, respect_retry_after: false }
+
 pub fn Server.look_up(self, docket: Docket) -> Answer {
-  call = web.Request { headers: [("accept", "application/json")], max_body: max_reply_bytes }
-  result = @api.send("/dockets/{docket.court_id()}/{docket.number()}", call)
+  call = web.Request {
+    headers: [("accept", "application/json")],
+    timeout: 30s,
+    max_body: max_reply_bytes,
+  }
+
+  result = web.with_retries(call, retry, () => @send_in_turn(docket, call))
   :response(response) = result else return :missed(:unavailable(result.describe()))
 
   match response.status {
@@ -24,6 +47,26 @@ pub fn Server.look_up(self, docket: Docket) -> Answer {
     409 => :missed(:ambiguous)
     else => :missed(:unavailable("it responded with status {response.status}"))
   }
+}
+
+fn Server.send_in_turn(self, docket: Docket, call: web.Request) -> web.SendResult {
+  claim before web.Client.send(_, _, _) { rate_limit.wait_for_turn returned _ }
+  claim web.Client.send.calls.size <= 1
+
+  rate_limit.wait_for_turn(Pace) catch _ { return :canceled(none) }
+  result = @api.send("/dockets/{docket.court_id()}/{docket.number()}", call)
+
+  // The server counts a request when it arrives, which may be at any time until its reply. So the
+  // gap is counted from now.
+  Pace.pause(@gap)
+  if result is :response(response) and response.status is 429 | 503 {
+    if response.retry_after(Clock.now()) is some(wait) {
+      if wait >= 10s { Log.line("the lineage server asked for a wait of {wait}") }
+      Pace.pause(wait)
+    }
+  }
+
+  result
 }
 
 data Reply is Json { docket: Place, records: List<Record> }

@@ -4,24 +4,27 @@ import fake_net
 import test_peers { Step, response_steps, with_peers }
 import ./chains { Chain }
 
-with fake_net, Http = client.new_pool(quiet: true)
+with fake_net, Http = client.new_pool(quiet: true), Pace = new_pace(rate)
+
+const rate = Rate { requests: 5, per: 1s }
 
 // Runs `program` against a server that responds to each request's path, and its time of arrival in
 // milliseconds, with the steps of `script`.
 fn with_server<R: Owned + Copy>(
   script: fn(Str, Int) -> List<Step>,
+  dials: List<fake_net.ConnectOutcome> = [],
   program: concurrent fn(Server) -> R,
 ) -> R {
   site = web.site("http://lineage:80")
   outcome = with_peers(
     24h,
-    [test_peers.Server { port: 80 }],
+    [test_peers.Server { port: 80, dials }],
     [],
     (event, received) => {
       request = test_peers.read_http_message(edit received) else return []
       script(request.split(' ').get(1) else panic("a request has a path"), event.at_ms)
     },
-    () => program(Server.new(site)),
+    () => program(Server.new(site, rate)),
   )
   outcome.result else panic("the program didn't end")
 }
@@ -107,4 +110,81 @@ test "a reply that can't be understood never passes for a docket with no moves" 
     `{"docket": "jpml mdl-1", "records": [{"type": "remand", "from": "jpml mdl-1", "to": "x"}]}`,
   )
   expect answer_to(ok(body)) is :missed(:unreadable(_))
+}
+
+// ## The rate
+
+const no_moves = `{"docket": "jpml mdl-1", "records": []}`
+
+fn busy_for(seconds: Int) -> List<Step> {
+  head = "HTTP/1.1 429 Busy\r\nretry-after: {seconds}\r\ncontent-length: 0\r\n\r\n"
+  [test_peers.send(0, head)]
+}
+
+type Behavior = at_once | kept_alive | slow | unavailable | busy | reset | silent
+
+fn Behavior.steps(self) -> List<Step> {
+  kept_alive = "HTTP/1.1 200 OK\r\ncontent-length: {no_moves.size}\r\n\r\n{no_moves}"
+  match self {
+    :at_once => response_steps(0, 200, no_moves)
+    :kept_alive => [test_peers.send(0, kept_alive)]
+    :slow => response_steps(700, 200, no_moves)
+    :unavailable => response_steps(0, 503, "")
+    :busy => busy_for(0)
+    :reset => [Step { action: :reset }]
+    :silent => []
+  }
+}
+
+// Returns when each request arrived, during `count` lookups. After `script`, the server behaves.
+fn arrival_times(
+  count: Int,
+  script: [List<Step>],
+  dials: List<fake_net.ConnectOutcome> = [],
+) -> List<Int> {
+  var times = List<Int>()
+  _ = with_server(
+    (_, at_ms) => {
+      times.push(at_ms)
+      script.get(times.size - 1) else Behavior.at_once.steps()
+    },
+    dials,
+    server => List.filled_by(count, _ => server.look_up(:mdl(1))),
+  )
+  times
+}
+
+test "however the server behaves, no second has more than five requests" (
+  behaviors: [Behavior; 8],
+) {
+  times = arrival_times(8, behaviors.map(behavior => behavior.steps()))
+  expect times.size >= 8
+  for i in 5..times.size { expect times[i] - times[i - 5] >= 1000 }
+}
+
+test "a request that's held up on its way doesn't crowd the next ones" {
+  times = arrival_times(8, [], dials: [:delay(900), :delay(0)])
+  for i in 5..8 { expect times[i] - times[i - 5] >= 1000 }
+}
+
+test "a request that a kept connection loses isn't sent again out of turn" {
+  times = arrival_times(2, [Behavior.kept_alive.steps(), Behavior.reset.steps()])
+  expect times.size == 3 and times[2] - times[1] >= 200
+}
+
+test "requests are spaced evenly from the start, and no wider than they need be" {
+  times = arrival_times(20, [])
+  expect times[0] >= 200 and times[19] < 5000
+}
+
+test "a server that's briefly down is asked again, up to four times in all" {
+  down = Behavior.unavailable.steps()
+  expect arrival_times(1, [down]).size == 2
+  expect arrival_times(1, List.filled(9, down)).size == 4
+}
+
+test "Retry-After holds back a retry, and the next docket too" {
+  times = arrival_times(2, List.filled(4, busy_for(600)))
+  expect times.size == 5
+  for i in 1..5 { expect times[i] - times[i - 1] >= 600_000 }
 }
