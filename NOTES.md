@@ -13,3 +13,17 @@
 4. Requests to the lineage server stay under its stated rate.
 5. I'm never told that a docket is current unless the server's records for it show no further move.
 6. Every citation that I give gets its own entry in the report, and what's kept from earlier citations stays within its limit.
+
+## Other rules
+- Blank lines are skipped. A citation that's repeated gets an entry each time.
+- A line with two docket numbers or two courts, or a damaged number such as `04-cv-12l4`, is unresolved and never guessed at.
+- If a line has both an MDL number and a case's own number, the case is followed.
+- A number with no kind in it, such as `47-48`, counts only after a label such as `No.` or `Civ.`, at the start of the line, after a court that starts the line, or in a list of dockets. Elsewhere it's taken for pages or a date.
+- Up to three capitals after the number, as in `(DNH)`, are a judge's initials and not a court. `(D.N.H.)` is the court.
+- A number with a division's letter, such as `H-01-3624`, isn't read. Give it with the office's number.
+- Of several moves out of one docket, the latest is followed, even if its date is in the future or before the case arrived. If the latest ones share a date and go to different dockets, the citation is unresolved.
+- A record of an unknown type, or one that doesn't name its docket, makes the citation unresolved, since it could hide a move.
+- Requests go one at a time, evenly spaced, and each gap is counted from the last reply. A run also waits one gap before its first request. Runs that overlap don't know of each other, so each needs its own share of the rate.
+- A request that's lost, takes over 30 seconds, or gets a 429, 502, 503 or 504 is tried up to four times in all. Then that citation is unresolved, and the run goes on. A Retry-After of up to a day holds back every request.
+- A failed request isn't cached, so a later citation asks again. Nothing is kept between runs.
+- A reply of over 256 MiB counts as a failed request, and redirects aren't followed.
