@@ -120,6 +120,7 @@ fn eat_court(edit cursor: Cursor, follows_number: Bool) -> Court? {
   for offset in 0..max_court_tokens {
     token = cursor.peek(offset) else break
     if token.class is :mark { break }
+    if offset > 0 and token.class is :digits and not token.is_joined { break }  // "CA1 1:03-12"
     spelling.add(token.text)
     if courts.find(spelling) is some(court) { longest = (court, offset + 1) }
   }

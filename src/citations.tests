@@ -17,6 +17,7 @@ test "the court may come before or after the number" {
 
 expect normal("Doe v. Roe, No. 03-5123-cv (2d Cir. 2004)") == "ca2 03-5123"
 expect normal(each("C.A. No. 03-5123 (10th Cir.)", "CA10 03-5123")) == "ca10 03-5123"
+expect normal("CA1 0:03-12") == "ca1 0:03-12"
 expect normal(each("MDL 875", "In re Asbestos, MDL No. 875 (E.D. Pa.)")) == "jpml mdl-875"
 expect normal("In re Asbestos, MDL No. 875, No. 2:91-cv-12 (E.D. Pa.)") == "paed 2:91-cv-12"
 
