@@ -52,12 +52,20 @@ const other_numbered_things: [Str] = [
   "ecf", "doc", "dkt", "order", "exhibit", "ex", "local", "rule",
 ]
 
+// These words bring in another decision, as in "aff'd, 12 F.3d 4 (1st Cir.)". A court on one side
+// of them isn't the court of a number on the other.
+const history_words: [Str] = [
+  "aff'd", "aff'g", "affirmed", "rev'd", "rev'g", "reversed", "vacated", "vacating", "modified",
+  "remanded", "transferred", "denied", "dismissed", "granted", "citing", "quoting",
+]
+
 fn find_mentions(citation: Str) -> Mentions {
   all_tokens = tokens.split(citation)
   var cursor = Cursor.new(all_tokens), mentions = Mentions {}
 
   // A bare number may begin the citation, follow a court that begins it, or continue a list.
   var allows_bare = true
+  var is_past_its_clause = false
   while cursor.peek() is not none {
     is_at_start = cursor.is_at_start()
     if eat_number(edit cursor, allows_bare) is some(number) {
@@ -66,9 +74,12 @@ fn find_mentions(citation: Str) -> Mentions {
       allows_bare = eat_separator(edit cursor)
     } else if eat_court(edit cursor, follows_number: not mentions.numbers.is_empty())
         is some(court) {
-      mentions.courts.add(court)
+      if not is_past_its_clause { mentions.courts.add(court) }
       _ = eat_separator(edit cursor)
       allows_bare = is_at_start
+    } else if cursor.eat_any(history_words) {
+      if mentions.numbers.is_empty() { mentions.courts = Set() } else { is_past_its_clause = true }
+      allows_bare = false
     } else {
       if cursor.eat_any(other_numbered_things) {
         _ = eat_label(edit cursor)

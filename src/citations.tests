@@ -22,7 +22,7 @@ expect normal(each("MDL 875", "In re Asbestos, MDL No. 875 (E.D. Pa.)")) == "jpm
 expect normal("In re Asbestos, MDL No. 875, No. 2:91-cv-12 (E.D. Pa.)") == "paed 2:91-cv-12"
 
 test "a district court's number isn't turned into an appeal's" {
-  expect normal("{each("No. 04-cv-12", "Civ. No. 04-12")}, aff'd (2d Cir. 2005)") == "ca2 04-cv-12"
+  expect normal("{each("No. 04-cv-12", "Civ. No. 04-12")} (2d Cir. 2005)") == "ca2 04-cv-12"
 }
 
 test "the end of a name isn't a kind of case" {
@@ -53,12 +53,18 @@ test "pages, dates and filings aren't dockets" {
   expect normal("No. 04-cv-12, ECF No. 15-3 (D. Mass. 03-04-2004)") == "mad 04-cv-12"
 }
 
+test "a number doesn't take its court from another decision" {
+  expect normal("No. 04-12 (D. Mass.), aff\u{2019}d, 12 F.3d 4 (1st Cir.)") == "mad 04-12"
+  expect normal("9 F. Supp. 2d 8 (D. Mass.), rev'd, No. 05-99 (1st Cir.)") == "ca1 05-99"
+  expect normalize("No. 04-12, aff'd, 12 F.3d 4 (1st Cir.)") fails :no_court
+}
+
 test "a citation of two dockets is refused" {
   expect normalize(
     "Nos. 04-12{each(", ", " & ", ", and ", " (JSR), ")}04-13 (D. Mass.)"
   ) fails :several_numbers
   expect normalize("No. 04-12 (D. Mass.), aff'd, No. 05-99 (1st Cir.)") fails :several_numbers
-  expect normalize("No. 04-12 (D. Mass.), aff'd, 12 F.3d 4 (1st Cir.)") fails :several_courts
+  expect normalize("D.R.I. No. 04-12 (D. Mass.)") fails :several_courts
   expect normalize("No. 04-cv-12l4 (D. Mass.)") fails :garbled_number
 }
 

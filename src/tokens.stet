@@ -24,7 +24,7 @@ pub fn split(citation: Str) -> List<Token> {
         and last.class == class {
       last.text.push_char(char)
     } else {
-      tokens.push(Token { class, text: if is_dash(char) { "-" } else { "{char}" }, is_joined })
+      tokens.push(Token { class, text: plain_text_of(char), is_joined })
     }
 
     is_joined = true
@@ -37,7 +37,13 @@ fn class_of(char: Char) -> Class {
   if char.is_digit() { :digits } else if unicode.is_letter(char) { :word } else { :mark }
 }
 
-fn is_dash(char: Char) -> Bool { char is '\u{2010}'..='\u{2015}' | '\u{2212}' }
+fn plain_text_of(char: Char) -> Text {
+  match char {
+    '\u{2010}'..='\u{2015}' | '\u{2212}' => "-"
+    '\u{2019}' => "'"
+    else => "{char}"
+  }
+}
 
 // A position in a citation. To try a reading that may not fit, advance a copy.
 pub type Cursor { tokens: [Token], at: Int = 0 }
