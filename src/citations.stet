@@ -11,6 +11,7 @@ pub table Unreadable | message: Str {
   several_numbers    | "there's more than one docket number, so give each its own line"
   no_court           | "no federal district court or court of appeals was found"
   several_courts     | "there's more than one court"
+  bankruptcy         | "bankruptcy dockets can't be followed"
 }
 
 pub fn normalize(citation: Str) -> Docket fails Unreadable {
@@ -59,6 +60,12 @@ const history_words: [Str] = [
   "remanded", "transferred", "denied", "dismissed", "granted", "citing", "quoting",
 ]
 
+// A bankruptcy court shares its district's name, but numbers its own cases.
+const bankruptcy_words: [Str] = [
+  "bankr", "bankruptcycourt", "bankruptcycase", "bankruptcyno", "advno", "advpro", "advproc",
+  "adversaryno", "adversaryproceeding",
+]
+
 fn find_mentions(citation: Str) -> Mentions {
   all_tokens = tokens.split(citation)
   var cursor = Cursor.new(all_tokens), mentions = Mentions {}
@@ -77,6 +84,8 @@ fn find_mentions(citation: Str) -> Mentions {
       if not is_past_its_clause { mentions.courts.add(court) }
       _ = eat_separator(edit cursor)
       allows_bare = is_at_start
+    } else if cursor.eat_any(bankruptcy_words) {
+      fail Unreadable.bankruptcy
     } else if cursor.eat_any(history_words) {
       if mentions.numbers.is_empty() { mentions.courts = Set() } else { is_past_its_clause = true }
       allows_bare = false

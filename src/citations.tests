@@ -38,14 +38,16 @@ test "a party or a judge isn't a court" {
 }
 
 test "a bankruptcy or state court isn't taken for a federal one of a similar name" {
-  court = each(
-    "Bankr. S.D.N.Y.",
-    "B.A.P. 9th Cir.",
-    "9th Cir. BAP",
-    "Cal. Super. Ct.",
-    "Bankruptcy Court for the Southern District of New York",
-  )
-  expect normalize("No. 04-12 ({court} 2004)") fails :no_court
+  expect normalize(
+    "No. 04-12 ({each("B.A.P. 9th Cir.", "9th Cir. BAP", "Cal. Super. Ct.")} 2004)"
+  ) fails :no_court
+  court = each("Bankr. S.D.N.Y.", "Bankruptcy Court for the Southern District of New York")
+  expect normalize("No. 04-12 ({court} 2004)") fails :bankruptcy
+}
+
+test "a bankruptcy's number isn't taken for the district court's" {
+  expect normalize("{each("Adv.", "Bankr. Case")} No. 04-12 (D. Del.)") fails :bankruptcy
+  expect normalize("No. 04-12 (U.S. Bankruptcy Court, D. Del.)") fails :bankruptcy
 }
 
 test "pages, dates and filings aren't dockets" {
