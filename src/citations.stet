@@ -134,7 +134,8 @@ const max_court_tokens = 6
 // Returns the court whose name begins at the cursor, and passes it. The name has to stand apart
 // from other words, so "Med. Ctr." isn't `med`, and "Bankr. S.D.N.Y." isn't the district court.
 fn eat_court(edit cursor: Cursor, follows_number: Bool) -> Court? {
-  if cursor.sees(:word, -1) and not cursor.sees_mark("-", -2) { return none }
+  follows_judge = follows_number and cursor.sees_mark("-", -2)
+  if cursor.sees(:word, -1) and not follows_judge { return none }
 
   var spelling = "", longest: (Court, Int)? = none
   for offset in 0..max_court_tokens {

@@ -33,6 +33,7 @@ test "the end of a name isn't a kind of case" {
 
 test "a party or a judge isn't a court" {
   expect normal("Med. Ctr. v. Mad Dog, No. 04-12 (DNH) (N.D.N.Y.)") == "nynd 04-12"
+  expect normal("Doe v. Tri-State Med, No. 04-12 (D. Mass.)") == "mad 04-12"
   expect normalize("04-cv-12{each("-DNH", " (DNH)", " DNH")}") fails :no_court
   expect normal("04-cv-12 (D.N.H.)") == "nhd 04-cv-12"
 }

@@ -117,9 +117,20 @@ pub fn Court.hears_appeals(self) -> Bool { @title.ends_with("Circuit") }
 pub fn find(spelling: Str) -> Court? { by_key.get(key_of(spelling)) }
 
 fn key_of(spelling: Str) -> Text {
-  letters = spelling.lower_ascii().replace(" ", "").replace(".", "")
-  letters.replace("circuit", "cir").replace("2nd", "2d").replace("3rd", "3d")
+  var key = spelling.lower_ascii().replace(" ", "").replace(".", "")
+  for (variant, usual) in variants { key = key.replace(variant, usual) }
+  key
 }
+
+// Older briefs often use these in place of the Bluebook's abbreviations.
+const variants: List<(Text, Text)> = [
+  ("circuit", "cir"),
+  ("2nd", "2d"),
+  ("3rd", "3d"),
+  ("calif", "cal"),
+  ("penn", "pa"),
+  ("wisc", "wis"),
+]
 
 fn Court.spellings(self) -> List<Text> {
   var spellings: List<Text> = [@name, @abbreviation, @title]

@@ -12,8 +12,9 @@ test "no two courts share a spelling" {
 test "a court is found however it's written" {
   expect find(each("S.D.N.Y.", "sdny", "NYSD", "S.D. New York", "Southern District of New York"))
     == :nysd
-  expect find(each("N.D. Cal.", "ND CA", "N.D. California")) == :cand
+  expect find(each("N.D. Cal.", "ND CA", "N.D. Calif.", "N.D. California")) == :cand
   expect find(each("2d Cir.", "2nd Circuit", "Second Cir.", "CA2")) == :ca2
+  expect find(each("E.D. Penn.", "E.D. Pennsylvania")) == :paed
   expect find("D.D.C.") == :dcd and find("D.C. Cir.") == :cadc
 }
 
