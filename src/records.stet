@@ -86,11 +86,12 @@ pub fn next_from(place: Place, records: [Record]) -> Next {
   claim (result is :has_stray_record)
     == any record in records { not ends_at(record, place) and not starts_at(record, place) }
   claim if result is :conflicts(date) {
-    any a in records {
-      any b in records {
-        date_of(a) == date and date_of(b) == date and end_of(a) != end_of(b)
+    (every record in records { ends_at(record, place) or date_of(record) <= date })
+      and any a in records {
+        any b in records {
+          leaves_on(a, place, date) and leaves_on(b, place, date) and end_of(a) != end_of(b)
+        }
       }
-    }
   }
 
   if not records.all(record => record.names(place)) { return :has_stray_record }
@@ -124,6 +125,10 @@ spec fn starts_at(record: Record, place: Place) -> Bool {
     :transfer(it) | :remand(it) => it.from == place
     :consolidation(it) => it.members.has(place) and it.lead != place
   }
+}
+
+spec fn leaves_on(record: Record, place: Place, date: Date) -> Bool {
+  starts_at(record, place) and date_of(record) == date
 }
 
 spec fn ends_at(record: Record, place: Place) -> Bool {
