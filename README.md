@@ -61,5 +61,6 @@ Proved:
 
 Only tested:
 - That a loose citation is read as the docket that its author meant.
+- That a number without its office or kind is matched to the right full one, so that a return under that shorter name is called a cycle too.
 - That the waits really keep requests under the rate, against a scripted server that's slow, busy or drops connections, and on a real socket.
 - Reading the server's replies, that the cache gives back the right docket's answer, and the report's words and exit codes.
