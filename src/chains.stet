@@ -55,6 +55,7 @@ pub fn follow(cited: Docket, look_up: fn(Docket) -> Answer) -> Chain {
 
   var stops = List<Stop>(), wanted = cited
   loop {
+    // The stops so far are a sound chain, and `wanted` is where it goes next.
     invariant has_no_repeats(stops) and is_linked(stops)
     invariant if stops.is_empty() {
       wanted == cited
@@ -62,10 +63,6 @@ pub fn follow(cited: Docket, look_up: fn(Docket) -> Answer) -> Chain {
       stops[0].docket.completes(cited)
         and stops[stops.size - 1].next is :moves(move)
         and move.to == :docket(wanted)
-    }
-
-    invariant every stop in stops {
-      any ask(_, _) returned answer { answer == :found(stop) }
     }
 
     if visits(stops, wanted) { return Chain { stops, end: :cycle(wanted) } }

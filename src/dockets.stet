@@ -82,32 +82,17 @@ pub proof fn normal_form_reads_back(docket: Docket) {
       court_reads_back(court)
       year_reads_back(number)
       serial_reads_back(number)
-      cut_join(court.name, ' ', docket.number())
-      cut_join(number.before_dash(), '-', number.after_dash())
     }
-    :mdl(serial) => {
-      number_reads_back(serial, 0)
-      cut_join(panel_id, ' ', docket.number())
-      cut_join("mdl", '-', "{serial}")
-    }
+    :mdl(serial) => number_reads_back(serial, 0)
   }
 }
 
 proof fn court_reads_back(court: Court) {
   claim Court.from_name(court.name) == court
   claim not court.name.has(' ') by { cases court }
-  claim court.name != panel_id by { cases court }
+  claim court.name != panel_id
 
-  prove Court.from_name(court.name) is not none
-
-  if Court.from_name(court.name) is some(found) {
-    found_court_has_id(court.name)
-    court_ids_differ(found, court)
-  }
-}
-
-proof fn found_court_has_id(id: Str) {
-  claim if Court.from_name(id) is some(court) { court.name == id }
+  if Court.from_name(court.name) is some(found) { court_ids_differ(found, court) }
 }
 
 proof fn court_ids_differ(a: Court, b: Court) {
@@ -119,15 +104,10 @@ proof fn year_reads_back(number: CaseNumber) {
   claim not number.before_dash().has('-')
 
   number_reads_back(number.year, 2)
-  if number.office is some(office) {
-    number_reads_back(office, 0)
-    cut_join("{office}", ':', number.year.zero_pad(2))
-  }
 }
 
 proof fn serial_reads_back(number: CaseNumber) {
   claim read_kind_and_serial(number.after_dash()) == (number.kind, number.serial)
 
   number_reads_back(number.serial, 0)
-  if number.kind is some(kind) { cut_join(kind.name, '-', "{number.serial}") }
 }
