@@ -4,17 +4,23 @@ import server/scenarios {
   CommandResult, FakeResponse, PeerRequest, Peers, peer_address, run_command, set_peer,
   start_command,
 }
+import ./model
 
 with scenarios
 
-shared type FakeLineage { asked: List<Text> = [], times: List<Moment> = [] }
+// It has the dockets of `records_of`, and any that a test adds.
+shared type FakeLineage {
+  asked: List<Text> = [],
+  times: List<Moment> = [],
+  added: Map<Text, FakeResponse> = Map(),
+}
 
 FakeLineage is Peers {
   fn respond(edit self, request: PeerRequest) -> FakeResponse {
     ["GET", "dockets", court, number] = request.route else return FakeResponse { status: 400 }
     @asked.push("{court} {number}")
     @times.push(request.at)
-    records_of("{court} {number}")
+    @added.get("{court} {number}") else records_of("{court} {number}")
   }
 }
 
@@ -81,6 +87,44 @@ test "each citation gets its chain, and is current, cyclic or unresolved" {
     """
   with_server(() => {
     expect run_command("", input: input) == CommandResult { exit_code: 1, stdout }
+  })
+}
+
+type SmallCache = Int where 1 <= it <= 4
+type Lines = List<model.Line> where it.size <= 8
+
+test "the whole report and the exit code match the model's" (
+  events: List<model.Event>,
+  lines: Lines,
+  cache: SmallCache,
+) {
+  for case in 0..model.unknown_case {
+    response = FakeResponse { body: model.reply_for(case, events) }
+    Peers.added[model.full_name(case)] = response
+    Peers.added[model.short_name(case)] = response
+  }
+
+  (stdout, exit_code) = model.report_for(lines, events)
+  with_server(() => {
+    expect run_command("--cache {cache}", input: lines.map(line => line.text()).join("\n"))
+      == CommandResult { exit_code, stdout }
+  })
+}
+
+test "a move out is found wherever it's listed among many arrivals" {
+  var record_list = List.filled_by(300, i => move("transfer", "rid 89-{i}", "mad 90-2"))
+  record_list.insert(each(0, 150, 300), move("transfer", "mad 90-2", lead))
+  Peers.added["mad 90-2"] = reply("mad 90-2", record_list)
+  with_server(() => {
+    expect run_command("", input: "mad 90-2").stdout.contains("  current: {lead}\n")
+  })
+}
+
+test "one citation that's cyclic or unresolved makes the exit code 1" {
+  var lines: List<Text> = ["paed 95-8", "paed 95-9"]
+  lines.insert(each(0..3), each("mad 90-1", "cand 98-2", "Id."))
+  with_server(() => {
+    expect run_command("", input: lines.join("\n")).exit_code == 1
   })
 }
 
