@@ -25,6 +25,6 @@
 - Of several moves out of one docket, the latest is followed, even if its date is in the future or before the case arrived. If the latest ones share a date and go to different dockets, the citation is unresolved.
 - A record of an unknown type, or one that doesn't name its docket, makes the citation unresolved, since it could hide a move.
 - Requests go one at a time, evenly spaced, and each gap is counted from the last reply. A run also waits one gap before its first request. Runs that overlap don't know of each other, so each needs its own share of the rate.
-- A request that's lost, takes over 30 seconds, or gets a 429, 502, 503 or 504 is tried up to four times in all. Then that citation is unresolved, and the run goes on. A Retry-After of up to a day holds back every request.
+- A request that's lost or cut short, takes over 30 seconds, or gets a 429, 502, 503 or 504 is tried up to four times in all. Then that citation is unresolved, and the run goes on. A Retry-After on a response of any status holds back every request, for up to a day.
 - A failed request isn't cached, so a later citation asks again. Nothing is kept between runs.
 - A reply of over 256 MiB counts as a failed request, and redirects aren't followed.

@@ -29,19 +29,26 @@ pub fn new_pace(rate: Rate) -> rate_limit.Limiter {
 const max_reply_bytes = 1 << 28
 
 // Pace does the waiting for Retry-After, so that it also holds back the next docket's request.
-const retry = web.Retry { first_delay: 1s, max_delay: 4s, respect_retry_after: false }
+const retry = web.Retry {
+  first_delay: 1s,
+  max_delay: 4s,
+  respect_retry_after: false,
+  retry_truncated: true,
+}
 
 pub fn Server.look_up(self, docket: Docket) -> Answer {
   call = web.Request {
     headers: [("accept", "application/json")],
     timeout: 30s,
     max_body: max_reply_bytes,
+    truncate_body: true,  // Otherwise an error whose body breaks off would lose its Retry-After.
   }
 
   result = web.with_retries(call, retry, () => @send_in_turn(docket, call))
   :response(response) = result else return :missed(:unavailable(result.describe()))
 
   match response.status {
+    200 if response.truncated => :missed(:unavailable("its reply is too large"))
     200 => read_reply(response.body)
     404 => :missed(:unknown)
     409 => :missed(:ambiguous)
@@ -59,11 +66,9 @@ fn Server.send_in_turn(self, docket: Docket, call: web.Request) -> web.SendResul
   // The server counts a request when it arrives, which may be at any time until its reply. So the
   // gap is counted from now.
   Pace.pause(@gap)
-  if result is :response(response) and response.status is 429 | 503 {
-    if response.retry_after(Clock.now()) is some(wait) {
-      if wait >= 10s { Log.line("the lineage server asked for a wait of {wait}") }
-      Pace.pause(wait)
-    }
+  if result is :response(response) and response.retry_after(Clock.now()) is some(wait) {
+    if wait >= 10s { Log.line("the lineage server asked for a wait of {wait}") }
+    Pace.pause(wait)
   }
 
   result

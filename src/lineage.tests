@@ -17,7 +17,7 @@ fn with_server<R: Owned + Copy>(
 ) -> R {
   site = web.site("http://lineage:80")
   outcome = with_peers(
-    24h,
+    48h,
     [test_peers.Server { port: 80, dials }],
     [],
     (event, received) => {
@@ -116,8 +116,8 @@ test "a reply that can't be understood never passes for a docket with no moves" 
 
 const no_moves = `{"docket": "jpml mdl-1", "records": []}`
 
-fn busy_for(seconds: Int) -> List<Step> {
-  head = "HTTP/1.1 429 Busy\r\nretry-after: {seconds}\r\ncontent-length: 0\r\n\r\n"
+fn busy_for(seconds: Int, status: Int = 429) -> List<Step> {
+  head = "HTTP/1.1 {status} Busy\r\nretry-after: {seconds}\r\ncontent-length: 0\r\n\r\n"
   [test_peers.send(0, head)]
 }
 
@@ -178,13 +178,63 @@ test "requests are spaced evenly from the start, and no wider than they need be"
 }
 
 test "a server that's briefly down is asked again, up to four times in all" {
-  down = Behavior.unavailable.steps()
+  down = each(
+    response_steps(0, each(429, 502, 503, 504), ""),
+    Behavior.reset.steps(),
+    Behavior.silent.steps(),
+  )
   expect arrival_times(1, [down]).size == 2
   expect arrival_times(1, List.filled(9, down)).size == 4
 }
 
+test "any other status isn't asked for again" {
+  expect arrival_times(1, [response_steps(0, each(400, 403, 404, 409, 500), "")]).size == 1
+}
+
+test "a reply has 30 seconds" {
+  expect arrival_times(1, [response_steps(29_000, 200, no_moves)]).size == 1
+  expect arrival_times(1, [response_steps(31_000, 200, no_moves)]).size == 2
+}
+
+test "a redirect isn't followed, since that would be a request out of turn" {
+  head = "HTTP/1.1 {each(301, 302, 307)} Moved\r\nlocation: /b\r\ncontent-length: 0\r\n\r\n"
+  expect arrival_times(1, [[test_peers.send(0, head)]]).size == 1
+}
+
 test "Retry-After holds back a retry, and the next docket too" {
-  times = arrival_times(2, List.filled(4, busy_for(600)))
+  times = arrival_times(2, List.filled(4, busy_for(600, status: each(429, 502, 503, 504))))
   expect times.size == 5
   for i in 1..5 { expect times[i] - times[i - 1] >= 600_000 }
+}
+
+test "Retry-After holds back the next docket after a status that isn't retried" {
+  times = arrival_times(2, [busy_for(600, status: each(403, 500))])
+  expect times.size == 2 and times[1] - times[0] >= 600_000
+}
+
+test "Retry-After holds back requests for a day at most" {
+  times = arrival_times(1, [busy_for(each(86_400, 999_999))])
+  expect 86_400_000 <= times[1] - times[0] < 86_410_000
+}
+
+// Sends a byte less than it promised, and then goes silent or drops the connection.
+fn cut_short(status: Int, header: Str, body: Str) -> List<Step> {
+  head = "HTTP/1.1 {status} X\r\n{header}\r\ncontent-length: {body.size + 1}\r\n\r\n"
+  var steps: List<Step> = [test_peers.send(0, head + body)]
+  if each(true, false) {
+    steps.push(Step { after_ms: 10, action: each(:close, :reset) })
+  }
+
+  steps
+}
+
+test "Retry-After is obeyed though the rest of the response is cut short" {
+  times = arrival_times(1, [cut_short(each(429, 503), "retry-after: 600", "Slow down")])
+  expect times.size == 2 and times[1] - times[0] >= 600_000
+}
+
+test "records that are cut short are asked for again, and never believed" {
+  steps = cut_short(200, "content-type: application/json", no_moves)
+  expect arrival_times(1, [steps]).size == 2
+  expect answer_to(steps) is :missed(:unavailable(_))
 }

@@ -55,6 +55,11 @@ huge = {"type": "consolidation", "date": "2020-01-02", "lead": "flnd 3:19-md-288
 run, _ = chase([huge], "N.D. Fla. 20-cv-399999", "10/s")
 assert "  current: flnd 3:19-md-2885\n" in run.stdout, run.stdout
 
+# A reply of over 256 MiB is a failed request, and isn't asked for again.
+padded = {**transfer("mad 1:90-cv-1", "mad 1:90-cv-2"), "note": "x" * (1 << 28)}
+run, arrivals = chase([padded], "D. Mass. 90-1", "10/s")
+assert "no records for mad 90-1: its reply is too large\n" in run.stdout and len(arrivals) == 1, run.stdout
+
 # A line of several megabytes doesn't hang the program.
 run, _ = chase([], "No. 94 Civ. (S.D.N.Y. " * 100_000 + "x" * 1_000_000, "10/s")
 assert run.stdout.endswith("1 citation: 0 current, 0 cyclic, 1 unresolved\n")
