@@ -56,8 +56,9 @@ const other_numbered_things: [Str] = [
 // These words bring in another decision, as in "aff'd, 12 F.3d 4 (1st Cir.)". A court on one side
 // of them isn't the court of a number on the other.
 const history_words: [Str] = [
-  "aff'd", "aff'g", "affirmed", "rev'd", "rev'g", "reversed", "vacated", "vacating", "modified",
-  "remanded", "transferred", "denied", "dismissed", "granted", "citing", "quoting",
+  "aff'd", "aff'g", "affirmed", "affirming", "rev'd", "rev'g", "reversed", "reversing", "vacated",
+  "vacating", "modified", "modifying", "remanded", "remanding", "transferred", "transferring",
+  "denied", "dismissed", "granted", "citing", "quoting",
 ]
 
 // A bankruptcy court shares its district's name, but numbers its own cases.
@@ -72,11 +73,12 @@ fn find_mentions(citation: Str) -> Mentions {
 
   // A bare number may begin the citation, follow a court that begins it, or continue a list.
   var allows_bare = true
-  var is_past_its_clause = false
+  var has_case = false, is_past_its_clause = false
   while cursor.peek() is not none {
     is_at_start = cursor.is_at_start()
     if eat_number(edit cursor, allows_bare) is some(number) {
       mentions.numbers.add(number)
+      if number is :case(_, _) { has_case = true }
       skip_judge(edit cursor)
       allows_bare = eat_separator(edit cursor)
     } else if eat_court(edit cursor, follows_number: not mentions.numbers.is_empty())
@@ -87,7 +89,8 @@ fn find_mentions(citation: Str) -> Mentions {
     } else if cursor.eat_any(bankruptcy_words) {
       fail Unreadable.bankruptcy
     } else if cursor.eat_any(history_words) {
-      if mentions.numbers.is_empty() { mentions.courts = Set() } else { is_past_its_clause = true }
+      // An MDL's number needs no court, so it's a case's number that settles which clause counts.
+      if has_case { is_past_its_clause = true } else { mentions.courts = Set() }
       allows_bare = false
     } else {
       if cursor.eat_any(other_numbered_things) {

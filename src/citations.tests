@@ -62,6 +62,29 @@ test "a number doesn't take its court from another decision" {
   expect normalize("No. 04-12, aff'd, 12 F.3d 4 (1st Cir.)") fails :no_court
 }
 
+// These are written out, so that a word which is dropped from `history_words` is noticed.
+const words_between_decisions: [Str] = [
+  "aff'd", "aff'g", "affirmed", "affirming", "rev'd", "rev'g", "reversed", "reversing", "vacated",
+  "vacating", "modified", "modifying", "remanded", "remanding", "transferred", "transferring",
+  "cert. denied", "appeal dismissed", "reh'g granted", "citing", "quoting", "Remanded",
+]
+
+test "no word of a case's history lets a court across, in either direction" {
+  word = each(words_between_decisions)
+  expect normal("No. 04-12 (D. Mass.), {word}, 9 F.3d 4 (1st Cir.)") == "mad 04-12"
+  expect normal("9 F. Supp. 2d 8 (D. Mass.), {word}, No. 05-99 (1st Cir.)") == "ca1 05-99"
+  expect normalize("No. 04-12, {word}, 9 F. Supp. 2d 8 (E.D. Pa.)") fails :no_court
+  expect normalize("9 F. Supp. 2d 8 (D. Mass.), {word}, No. 05-99") fails :no_court
+}
+
+test "a case doesn't take its court from the MDL that it came from or went to" {
+  word = each(words_between_decisions)
+  expect normal("MDL No. 875 (E.D. Pa.), {word}, No. 04-12 (D. Mass.)") == "mad 04-12"
+  expect normal("No. 04-12 (D. Mass.), {word}, MDL No. 875 (E.D. Pa.)") == "mad 04-12"
+  expect normalize("MDL No. 875 (E.D. Pa.), {word}, No. 04-12") fails :no_court
+  expect normalize("No. 04-12, {word}, MDL No. 875 (E.D. Pa.)") fails :no_court
+}
+
 test "a citation of two dockets is refused" {
   expect normalize(
     "Nos. 04-12{each(", ", " & ", ", and ", " (JSR), ")}04-13 (D. Mass.)"
