@@ -28,12 +28,19 @@ pub proof fn normalizing_twice_changes_nothing(citation: Str) {
 }
 
 // The different courts and numbers that a citation mentions.
-type Mentions { courts: Set<Court> = Set(), numbers: Set<Number> = Set() }
+type Mentions {
+  courts: Set<Court> = Set(),
+  numbers: Set<Number> = Set(),
+  list_heads: Set<Number> = Set(),  // These begin a list, whose other numbers may not be readable.
+}
 
 fn Mentions.docket(self) -> Docket {
   // A case is often cited along with the MDL that it belongs to, and then the case is what's meant.
   cases = @numbers.keys().filter(number => number is :case(_, _))
-  match only(if cases.is_empty() { @numbers.keys() } else { cases }) {
+  meant = only(if cases.is_empty() { @numbers.keys() } else { cases })
+  if @list_heads.has(meant) { fail Unreadable.several_numbers }
+
+  match meant {
     :mdl(serial) => :mdl(serial)
     :case(in_district, on_appeal) => {
       if @courts.size > 1 { fail Unreadable.several_courts }
@@ -75,17 +82,21 @@ fn find_mentions(citation: Str) -> Mentions {
   var allows_bare = true
   var has_case = false, is_past_its_clause = false
   while cursor.peek() is not none {
-    is_at_start = cursor.is_at_start()
+    start = cursor
     if eat_number(edit cursor, allows_bare) is some(number) {
       mentions.numbers.add(number)
       if number is :case(_, _) { has_case = true }
       skip_judge(edit cursor)
+      if cursor.has_passed("nos", start) and continues_list(cursor) {
+        mentions.list_heads.add(number)
+      }
+
       allows_bare = eat_separator(edit cursor)
     } else if eat_court(edit cursor, follows_number: not mentions.numbers.is_empty())
         is some(court) {
       if not is_past_its_clause { mentions.courts.add(court) }
       _ = eat_separator(edit cursor)
-      allows_bare = is_at_start
+      allows_bare = start.is_at_start()
     } else if cursor.eat_any(bankruptcy_words) {
       fail Unreadable.bankruptcy
     } else if cursor.eat_any(history_words) {
@@ -129,6 +140,14 @@ fn sees_initials(cursor: Cursor, offset: Int) -> Bool {
 fn eat_separator(edit cursor: Cursor) -> Bool {
   has_mark = cursor.eat_any([",", ";", ":", "/"])
   cursor.eat_any(["and", "&"]) or has_mark
+}
+
+// Is true after the first number of "Nos. 04-12, -13" or "Nos. 04-12 to 04-15".
+fn continues_list(cursor: Cursor) -> Bool {
+  var rest = cursor
+  has_link = eat_separator(edit rest) or rest.eat_any(["to", "through"])
+  _ = rest.eat("-")
+  has_link and rest.sees(:digits)
 }
 
 // "District of the Northern Mariana Islands", or "D.N. Mar. I.", fits in this many tokens.

@@ -94,6 +94,24 @@ test "a citation of two dockets is refused" {
   expect normalize("No. 04-cv-12l4 (D. Mass.)") fails :garbled_number
 }
 
+test "a list whose later numbers are cut short isn't taken for its first docket" {
+  list = each(
+    "Nos. 04-12, -13",
+    "Civ. A. Nos. 04-cv-12 (JSR), 13",
+    "Nos. 04-12 & 13",
+    "Nos. 04-12 to 04-15",
+    "Nos. 04-12 through -15",
+    "MDL Nos. 875, 876",
+  )
+  expect normalize("{list} (D. Mass.)") fails :several_numbers
+}
+
+test "a list of other things doesn't hide the one docket" {
+  expect normal("No. 04-12, {each("13 F.3d 4", "ECF Nos. 3, 4", "MDL Nos. 875, 876")} (D. Mass.)")
+    == "mad 04-12"
+  expect normal("Nos. 04-12, MDL 875 (D. Mass.)") == "mad 04-12"
+}
+
 test "every court is found in a citation" {
   for court in Court.all {
     for name in [court.abbreviation, court.title] {

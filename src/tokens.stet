@@ -63,6 +63,11 @@ pub fn Cursor.sees_joined(self, class: Class, offset: Int = 0) -> Bool {
   @peek(offset) is some(token) and token.class == class and token.is_joined
 }
 
+// Is true if `word`, which is in lower case, is among the tokens between `earlier` and here.
+pub fn Cursor.has_passed(self, word: Str, earlier: Cursor) -> Bool {
+  @tokens[earlier.at..@at].any(token => token.text.equals_no_case_ascii(word))
+}
+
 pub fn Cursor.advance(edit self, count: Int = 1) { @at += count }
 
 // Passes the tokens that spell `spelling`, which is in lower case. So "mdl" matches "M.D.L.".
