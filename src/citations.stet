@@ -70,8 +70,8 @@ const history_words: [Str] = [
 
 // A bankruptcy court shares its district's name, but numbers its own cases.
 const bankruptcy_words: [Str] = [
-  "bankr", "bankruptcycourt", "bankruptcycase", "bankruptcyno", "advno", "advpro", "advproc",
-  "adversaryno", "adversaryproceeding",
+  "bankr", "bkrtcy", "bankruptcycourt", "bankruptcycase", "bankruptcyno", "advno", "advpro",
+  "advproc", "adversaryno", "adversaryproceeding",
 ]
 
 fn find_mentions(citation: Str) -> Mentions {

@@ -29,6 +29,7 @@ test "the end of a name isn't a kind of case" {
   expect normal("D.S.C. 04-12") == "scd 04-12"
   expect normal("D. Md. No. 04-12") == "mdd 04-12"
   expect normal("Doe v. Roe, P.C. No. 04-12 (D. Md.)") == "mdd 04-12"
+  expect normal("Doe v. Roe MD No. 04-12 (D. Md.)") == "mdd 04-12"
 }
 
 test "a party or a judge isn't a court" {
@@ -46,8 +47,19 @@ test "a bankruptcy or state court isn't taken for a federal one of a similar nam
   expect normalize("No. 04-12 ({court} 2004)") fails :bankruptcy
 }
 
+const bankruptcy_labels: [Str] = [
+  "Bankruptcy",
+  "Bankruptcy Case",
+  "Bkrtcy.",
+  "Adversary",
+  "Adversary Proceeding",
+  "Adv. Pro.",
+  "Adv. Proc.",
+]
+
 test "a bankruptcy's number isn't taken for the district court's" {
   expect normalize("{each("Adv.", "Bankr. Case")} No. 04-12 (D. Del.)") fails :bankruptcy
+  expect normalize("{each(bankruptcy_labels)} No. 04-12 (D. Del.)") fails :bankruptcy
   expect normalize("No. 04-12 (U.S. Bankruptcy Court, D. Del.)") fails :bankruptcy
 }
 
@@ -55,6 +67,24 @@ test "pages, dates and filings aren't dockets" {
   expect normalize("Doe v. Roe, 123 F. Supp. 45, 47-48 (S.D.N.Y. 1999-2000)") fails :no_number
   expect normal("No. 04-cv-12, ECF No. 15-3 (D. Mass. 03-04-2004)") == "mad 04-cv-12"
 }
+
+test "the number of a filing or a rule isn't a docket" {
+  thing = each("ECF", "Doc.", "Dkt.", "Order", "Exhibit", "Ex.", "Local", "Rule")
+  expect normalize("{thing} No. 15-3 (D. Mass.)") fails :no_number
+}
+
+test "a bare number is read only where a docket belongs" {
+  expect normal(each("04-12 (D. Mass.)", "D. Mass., 04-12", "D. Mass.: 04-12")) == "mad 04-12"
+  expect normalize("9 F. Supp. 2d 8 (D. Mass.){each(",", ", aff'd")} 47-48") fails :no_number
+}
+
+const months: [Str] = [
+  "Jan.", "January", "Feb.", "February", "Mar.", "March", "Apr.", "April", "May", "Jun.", "June",
+  "Jul.", "July", "Aug.", "August", "Sep.", "Sept.", "September", "Oct.", "October", "Nov.",
+  "November", "Dec.", "December",
+]
+
+expect normal("No. 04-12 (D. Mass. {each(months)} 3, 2004)") == "mad 04-12"
 
 test "a number doesn't take its court from another decision" {
   expect normal("No. 04-12 (D. Mass.), aff\u{2019}d, 12 F.3d 4 (1st Cir.)") == "mad 04-12"
@@ -90,6 +120,9 @@ test "a citation of two dockets is refused" {
     "Nos. 04-12{each(", ", " & ", ", and ", " (JSR), ")}04-13 (D. Mass.)"
   ) fails :several_numbers
   expect normalize("No. 04-12 (D. Mass.), aff'd, No. 05-99 (1st Cir.)") fails :several_numbers
+  expect normalize(
+    "No. 04-12{each(", ", "; ", "/", " and ", " & ")}04-13 (D. Mass.)"
+  ) fails :several_numbers
   expect normalize("D.R.I. No. 04-12 (D. Mass.)") fails :several_courts
   expect normalize("No. 04-cv-12l4 (D. Mass.)") fails :garbled_number
 }

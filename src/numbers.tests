@@ -21,6 +21,29 @@ test "the kind may come before, inside or after the number" {
   expect number_in(each("Crim. No. 94-12", "94 Cr. 12", "94-cr-00012-3")) == "94-cr-12"
 }
 
+test "each spelling of a kind is read as that kind" {
+  civil = each("Civil", "Civil Case", "Civ. Action", "Civ. Act.")
+  expect number_in("{civil} No. 94-12") == "94-cv-12"
+}
+
+test "a case of another kind isn't taken for a civil one" {
+  (written, read) = each(
+    ("Criminal No. 94-12", "94-cr-12"),
+    ("Criminal Action No. 94-12", "94-cr-12"),
+    ("Criminal Case No. 94-12", "94-cr-12"),
+    ("Crim. A. No. 94-12", "94-cr-12"),
+    ("No. 94-12-CR-MORENO", "94-cr-12"),
+    ("No. 94-12-CRIM", "94-cr-12"),
+    ("94 MDL 12", "94-md-12"),
+    ("94 Misc. 12", "94-mc-12"),
+    ("94-mc-12", "94-mc-12"),
+    ("94-mj-12", "94-mj-12"),
+  )
+  expect number_in(written) == read
+}
+
+expect number_in("No. 94-12-CV") == "94-cv-12"
+
 test "an office is kept, and a judge's initials aren't" {
   expect number_in(each("2:04-cv-00012-JSR", "2:04cv12JSR", "No. 2-04-CV-12", "Civ. No. 2:04-12"))
     == "2:04-cv-12"
@@ -32,10 +55,12 @@ expect number_in("2:01-md-00875") == "2:01-md-875"
 test "a bare number needs a label, or a place where only a docket can be" {
   expect number_in("47-48") == ""
   expect number_in("47-48", allows_bare: true) == "47-48"
-  expect number_in(each("No. 47-48", "#47-48", "Docket: 47-48")) == "47-48"
+  expect number_in(each("No. 47-48", "Number 47-48", "#47-48", "Docket: 47-48")) == "47-48"
 }
 
-expect number_in(each("No. 104-67", "No. 5", "Civ. P. 12", "No. H-01-3624", "04-cv-")) == ""
+expect number_in(
+  each("No. 104-67", "No. 1234-56", "No. 199-56", "No. 5", "Civ. P. 12", "No. H-01-3624", "04-cv-")
+) == ""
 
 test "a damaged serial isn't cut short" {
   serial = each("12l4", "123O", "12 34", "12.34", "12,345", "12\u{fffd}34", "12-14")
