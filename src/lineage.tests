@@ -106,6 +106,11 @@ test "a reply that can't be understood never passes for a docket with no moves" 
     `{"docket": "jpml mdl-1", "records": null}`,
     `{"docket": "jpml mdl-1", "records": [`,
     `{"docket": "MDL 1", "records": []}`,
+    "\{\"docket\": \"jpml mdl-1\", \"records\": [{transfer}], \"records\": []\}",
+    `
+      {"docket": "jpml mdl-1",
+       "records": [{"type": "consolidation", "date": "1999-01-04", "lead": "jpml mdl-1"}]}
+      `,
     `{"docket": "jpml mdl-1", "records": [{"type": "severance", "date": "1999-01-04"}]}`,
     `{"docket": "jpml mdl-1", "records": [{"type": "remand", "from": "jpml mdl-1", "to": "x"}]}`,
   )

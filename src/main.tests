@@ -159,6 +159,31 @@ test "a shared docket is fetched once, unless it has dropped out of the cache" {
   })
 }
 
+test "the cache keeps 1,000 dockets by default" {
+  (others, refetches) = each((999, 0), (1000, 1))
+  input = "MDL 0\n" + List.filled_by(others, i => "MDL {i + 1}\n").join("") + "MDL 0"
+  with_server(() => {
+    _ = run_command("LINEAGE_RATE=1000/s", input: input)
+    expect Peers.asked.size == 1 + others + refetches
+  })
+}
+
+test "one run stays under the rate that it's given, across citations and retries" {
+  Peers.added["mad 90-3"] = FakeResponse { status: 503 }
+  with_server(() => {
+    _ = run_command("LINEAGE_RATE=3/minute", input: "nysd 94-cv-12\nmad 90-3\nmad 90-1")
+    expect Peers.times.size == 3 + 4 + 2
+    for i in 3..9 { expect 1m <= Peers.times[i] - Peers.times[i - 3] < 70s }
+  })
+}
+
+test "a long wait is explained on standard error" {
+  Peers.added["jpml mdl-1"] = FakeResponse { status: 503, headers: [("retry-after", "60")] }
+  with_server(() => {
+    expect run_command("LINEAGE_RATE=1/s in").stderr.contains("asked for a wait of 60s")
+  })
+}
+
 test "runs that follow each other stay under the rate together" {
   with_server(() => {
     for _ in 0..6 { _ = run_command("in") }
