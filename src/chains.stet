@@ -33,6 +33,8 @@ pub type Chain { pub readonly stops: List<Stop>, pub readonly end: End }
   // A chain has a current docket just when its last one has no further move.
   claim if @end is :current(docket) { @stops.last() == Stop { docket, next: :stays } }
   claim if @stops.last() is some(last) and last.next is :stays { @end == :current(last.docket) }
+  // It's unresolved only for the reason that it gives.
+  claim if @end is :unresolved(obstacle) { is_blocked_by(@stops, obstacle) }
 
 pub fn follow(cited: Docket, look_up: fn(Docket) -> Answer) -> Chain {
   // The chain begins at the cited docket, and has nothing in it but answers.
@@ -51,6 +53,18 @@ pub fn follow(cited: Docket, look_up: fn(Docket) -> Answer) -> Chain {
   // It gives up for want of records only if asking for them came to nothing.
   claim if result.end is :unresolved(:no_records(docket, miss)) {
     any ask(asked, _) returned answer { asked == docket and answer == :missed(miss) }
+  }
+
+  claim if result.end is :unresolved(:wrong_docket(wanted, answered)) {
+    any ask(asked, _) returned answer {
+      asked == wanted and answer is :found(stop) and stop.docket == answered
+    }
+  }
+
+  // It asks only for the cited docket, and for one that an answer moved to.
+  claim before ask(asked, _) {
+    asked == cited
+      or any ask(_, _) returned answer { answer is :found(stop) and moves_to_docket(stop, asked) }
   }
 
   var stops = List<Stop>(), wanted = cited
@@ -104,6 +118,26 @@ spec fn has_no_repeats(stops: [Stop]) -> Bool {
 
 spec fn is_linked(stops: [Stop]) -> Bool {
   every i in 1..stops.size { leads_to(stops[i - 1], stops[i].docket) }
+}
+
+spec fn is_blocked_by(stops: [Stop], obstacle: Obstacle) -> Bool {
+  next = stops.last()?.next
+  match obstacle {
+    :no_records(docket, _) => awaits(stops, docket)
+    :wrong_docket(asked, answered) => awaits(stops, asked) and not answered.completes(asked)
+    :moved_elsewhere(name) => next is some(:moves(move)) and move.to == :elsewhere(name)
+    :conflicting_moves(date) => next == :conflicts(date)
+    :stray_record => next == :has_stray_record
+  }
+}
+
+// Is true if the chain hasn't begun, or its last move is to `docket`.
+spec fn awaits(stops: [Stop], docket: Docket) -> Bool {
+  if stops.last() is some(last) { moves_to_docket(last, docket) } else { true }
+}
+
+spec fn moves_to_docket(stop: Stop, docket: Docket) -> Bool {
+  stop.next is :moves(move) and move.to == :docket(docket)
 }
 
 spec fn leads_to(stop: Stop, docket: Docket) -> Bool {

@@ -52,6 +52,22 @@ pub fn Docket.completes(self, cited: Docket) -> Bool {
   }
 }
 
+// The claims about chains rely on `completes`, so this says what it can't get wrong: a docket never
+// stands for another case, and only a name that leaves something out has any other completion.
+pub proof fn completing_keeps_the_case(full: Docket, cited: Docket) {
+  claim cited.completes(cited)
+  claim if full.completes(cited) and cited is :mdl(_) { full == cited }
+  claim if full.completes(cited) and cited is :case(court, short) {
+    full is :case(full_court, number)
+      and full_court == court
+      and number == CaseNumber {
+        ..short,
+        office: short.office else number.office,
+        kind: short.kind else number.kind,
+      }
+  }
+}
+
 // Reads a docket that's in normal form, apart from any leading zeros.
 pub fn read(text: Str) -> Docket? {
   (court_id, some(number)) = text.cut(' ') else return none
