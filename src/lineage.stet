@@ -37,6 +37,9 @@ const retry = web.Retry {
 }
 
 pub fn Server.look_up(self, docket: Docket) -> Answer {
+  claim before Server.send_in_turn(_, asked, _) { asked == docket }
+  claim if result is :found(stop) { was_received(stop) }
+
   call = web.Request {
     headers: [("accept", "application/json")],
     timeout: 30s,
@@ -77,7 +80,32 @@ fn Server.send_in_turn(self, docket: Docket, call: web.Request) -> web.SendResul
 data Reply is Json { docket: Place, records: List<Record> }
 
 fn read_reply(body: [u8]) -> Answer {
+  // Every record in the reply counts, and a reply is refused only if it isn't what README.md gives.
+  claim if result is :found(stop) { says(body, stop) }
+  claim if json.decode<Reply>(body) returns reply {
+    (result is :found(_)) == (reply.docket is :docket(_))
+  }
+
   reply = json.decode<Reply>(body) catch e { return :missed(:unreadable("{e}")) }
   :docket(docket) = reply.docket else return :missed(:unreadable("\"docket\" isn't in normal form"))
   :found(Stop { docket, next: records.next_from(reply.docket, reply.records) })
+}
+
+// ## The terms of the claims
+
+// The server sent a whole reply for the stop's docket, and all of its records give the stop's move.
+pub spec fn was_received(stop: Stop) -> Bool {
+  any web.Client.send(_, _, _) returned sent {
+    sent is :response(response) and is_whole(response) and says(response.body, stop)
+  }
+}
+
+spec fn is_whole(response: web.Response) -> Bool {
+  response.status == 200 and not response.truncated
+}
+
+spec fn says(body: [u8], stop: Stop) -> Bool {
+  json.decode<Reply>(body) returns reply
+    and reply.docket == :docket(stop.docket)
+    and stop.next == records.next_from(reply.docket, reply.records)
 }
