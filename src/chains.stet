@@ -39,9 +39,7 @@ pub type Chain { pub readonly stops: List<Stop>, pub readonly end: End }
 pub fn follow(cited: Docket, look_up: fn(Docket) -> Answer) -> Chain {
   // The chain begins at the cited docket, and has nothing in it but answers.
   claim if result.stops.first() is some(first) { first.docket.completes(cited) }
-  claim every stop in result.stops {
-    any ask(_, _) returned answer { answer == :found(stop) }
-  }
+  claim every stop in result.stops { was_answered(stop) }
 
   // A chain that would return to a docket is reported as a cycle.
   claim every stop in result.stops {
@@ -109,6 +107,10 @@ fn visits(stops: [Stop], docket: Docket) -> Bool { stops.any(stop => stop.docket
 
 // This gives the claims a name for the calls of `look_up`.
 fn ask(docket: Docket, look_up: fn(Docket) -> Answer) -> Answer { look_up(docket) }
+
+pub spec fn was_answered(stop: Stop) -> Bool {
+  any ask(_, _) returned answer { answer == :found(stop) }
+}
 
 spec fn has_no_repeats(stops: [Stop]) -> Bool {
   every i in 0..stops.size {

@@ -100,6 +100,17 @@ pub spec fn was_received(stop: Stop) -> Bool {
   }
 }
 
+// The server sent a whole reply for this docket, and every record in it ends there.
+pub spec fn was_shown_to_stay(docket: Docket) -> Bool {
+  any web.Client.send(_, _, _) returned sent {
+    sent is :response(response)
+      and is_whole(response)
+      and json.decode<Reply>(response.body) returns reply
+      and reply.docket == :docket(docket)
+      and every record in reply.records { records.ends_at(record, reply.docket) }
+  }
+}
+
 spec fn is_whole(response: web.Response) -> Bool {
   response.status == 200 and not response.truncated
 }

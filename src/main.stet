@@ -8,8 +8,9 @@ import io
 import settings
 import unicode
 import web
-import ./chains
+import ./chains { Chain, Stop }
 import ./citations
+import ./dockets { Docket }
 import ./lineage
 import ./rates { Rate }
 import ./recent { Recent }
@@ -17,6 +18,17 @@ import ./report { Finding, Tally }
 
 // No request can go round the rate limit.
 claim never uses network except [lineage.Server.send_in_turn]
+
+// Each docket in the report, with its move or its lack of one, is what the server's records for it
+// say, whether they came just now or from the cache.
+claim before report.entry(_, _, finding) { is_from_server(finding) }
+
+// A docket is never called current if any of the records that came for it takes the case away.
+claim before report.entry(_, _, finding) {
+  if finding is :chain(chain) and chain.end is :current(docket) {
+    lineage.was_shown_to_stay(docket)
+  }
+}
 
 // Follows docket citations, one on each line, to their current dockets. Set LINEAGE_URL to the
 // lineage server's address, and LINEAGE_RATE to its stated rate, such as 60/minute.
@@ -44,7 +56,19 @@ fn read_lines(file: cli.FileOrDash?) -> List<Text> {
 
 fn chase(citation: Str, server: lineage.Server, edit cache: Recent) -> Finding {
   cited = citations.normalize(citation) catch reason { return :unreadable(reason) }
-  :chain(chains.follow(cited, docket => cache.look_up(docket, missing => server.look_up(missing))))
+  :chain(follow_with_cache(cited, server, edit cache))
+}
+
+fn follow_with_cache(cited: Docket, server: lineage.Server, edit cache: Recent) -> Chain {
+  // The chain and the cache get nothing but what the server sends and what the cache had.
+  claim every stop in result.stops { chains.was_answered(stop) }
+  claim every stop: Stop {
+    not (chains.was_answered(stop) or cache.has(stop))
+      or lineage.was_received(stop)
+      or (old cache).has(stop)
+  }
+
+  chains.follow(cited, docket => cache.look_up(docket, missing => server.look_up(missing)))
 }
 
 // Each entry is printed as soon as it's known, since a long list takes a while at the server's
@@ -52,6 +76,10 @@ fn chase(citation: Str, server: lineage.Server, edit cache: Recent) -> Finding {
 fn print_report(lines: [Text], server: lineage.Server, cache_limit: recent.Limit) -> Tally {
   var cache = Recent.new(cache_limit), tally = Tally {}
   for index, line in lines {
+    invariant every stop: Stop {
+      if cache.has(stop) { lineage.was_received(stop) }
+    }
+
     citation = unicode.trim(line)
     if citation.is_empty() { continue }
     finding = chase(citation, server, edit cache)
@@ -75,5 +103,15 @@ fn main() -> u8 {
     }
 
     if tally.cyclic + tally.unresolved == 0 { 0 } else { 1 }
+  }
+}
+
+// ## The terms of the claims
+
+spec fn is_from_server(finding: Finding) -> Bool {
+  if finding is :chain(chain) {
+    every stop in chain.stops { lineage.was_received(stop) }
+  } else {
+    true
   }
 }

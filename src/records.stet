@@ -131,7 +131,7 @@ spec fn leaves_on(record: Record, place: Place, date: Date) -> Bool {
   starts_at(record, place) and date_of(record) == date
 }
 
-spec fn ends_at(record: Record, place: Place) -> Bool {
+pub spec fn ends_at(record: Record, place: Place) -> Bool {
   end_of(record) == place and not starts_at(record, place)
 }
 
