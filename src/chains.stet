@@ -38,7 +38,7 @@ pub type Chain { pub readonly stops: List<Stop>, pub readonly end: End }
 
 pub fn follow(cited: Docket, look_up: fn(Docket) -> Answer) -> Chain {
   // The chain begins at the cited docket, and has nothing in it but answers.
-  claim if result.stops.first() is some(first) { first.docket.completes(cited) }
+  claim result.begins_at(cited)
   claim every stop in result.stops { was_answered(stop) }
 
   // A chain that would return to a docket is reported as a cycle.
@@ -107,6 +107,15 @@ fn visits(stops: [Stop], docket: Docket) -> Bool { stops.any(stop => stop.docket
 
 // This gives the claims a name for the calls of `look_up`.
 fn ask(docket: Docket, look_up: fn(Docket) -> Answer) -> Answer { look_up(docket) }
+
+// An empty chain says that it was the cited docket whose records couldn't be had.
+pub spec fn Chain.begins_at(self, cited: Docket) -> Bool {
+  if @stops.first() is some(first) { return first.docket.completes(cited) }
+  match @end {
+    :unresolved(:no_records(asked, _)) | :unresolved(:wrong_docket(asked, _)) => asked == cited
+    else => false
+  }
+}
 
 pub spec fn was_answered(stop: Stop) -> Bool {
   any ask(_, _) returned answer { answer == :found(stop) }

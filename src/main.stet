@@ -55,11 +55,19 @@ fn read_lines(file: cli.FileOrDash?) -> List<Text> {
 }
 
 fn chase(citation: Str, server: lineage.Server, edit cache: Recent) -> Finding {
+  // The finding is about the docket that this citation names, and only an unreadable one has none.
+  claim (result is :chain(_)) == (citations.normalize(citation) succeeds)
+  claim if result is :chain(chain) {
+    citations.normalize(citation) returns cited and chain.begins_at(cited)
+  }
+
   cited = citations.normalize(citation) catch reason { return :unreadable(reason) }
   :chain(follow_with_cache(cited, server, edit cache))
 }
 
 fn follow_with_cache(cited: Docket, server: lineage.Server, edit cache: Recent) -> Chain {
+  claim result.begins_at(cited)
+
   // The chain and the cache get nothing but what the server sends and what the cache had.
   claim every stop in result.stops { chains.was_answered(stop) }
   claim every stop: Stop {
@@ -74,11 +82,42 @@ fn follow_with_cache(cited: Docket, server: lineage.Server, edit cache: Recent) 
 // Each entry is printed as soon as it's known, since a long list takes a while at the server's
 // rate.
 fn print_report(lines: [Text], server: lineage.Server, cache_limit: recent.Limit) -> Tally {
+  // Each line that isn't blank gets one entry, in order, with its own number, words and finding.
+  claim before report.entry(number, citation, finding) {
+    1 <= number <= lines.size
+      and citation == unicode.trim(lines[number - 1])
+      and not citation.is_empty()
+      and report.entry.calls.size == count_citations(lines[..number - 1])
+      and last chase(chased, _, _) returned found
+      and chased == citation
+      and identical(found, finding)
+  }
+
+  claim if succeeds { report.entry.calls.size == count_citations(lines) }
+
+  // Each entry is written once, and then the summary. A write that fails is never passed over.
+  claim before io.write_stdout(written) {
+    if io.write_stdout.calls.size < count_citations(lines) {
+      report.entry.calls.size == io.write_stdout.calls.size + 1
+        and last report.entry returned entry
+        and written == entry.bytes
+    } else {
+      last report.Tally.summary returned summary and written == summary.bytes
+    }
+  }
+
+  claim if succeeds {
+    io.write_stdout.calls.size == count_citations(lines) + 1 and io.write_stdout never failed
+  }
+
   var cache = Recent.new(cache_limit), tally = Tally {}
   for index, line in lines {
     invariant every stop: Stop {
       if cache.has(stop) { lineage.was_received(stop) }
     }
+
+    invariant report.entry.calls.size == count_citations(lines[..index])
+    invariant io.write_stdout.calls.size == report.entry.calls.size
 
     citation = unicode.trim(line)
     if citation.is_empty() { continue }
@@ -114,4 +153,8 @@ spec fn is_from_server(finding: Finding) -> Bool {
   } else {
     true
   }
+}
+
+spec fn count_citations(lines: [Text]) -> Int {
+  lines.count(line => not unicode.trim(line).is_empty())
 }
