@@ -67,6 +67,7 @@ fn chase(citation: Str, server: lineage.Server, edit cache: Recent) -> Finding {
 
 fn follow_with_cache(cited: Docket, server: lineage.Server, edit cache: Recent) -> Chain {
   claim result.begins_at(cited)
+  claim cache.limit == old cache.limit
 
   // The chain and the cache get nothing but what the server sends and what the cache had.
   claim every stop in result.stops { chains.was_answered(stop) }
@@ -110,6 +111,14 @@ fn print_report(lines: [Text], server: lineage.Server, cache_limit: recent.Limit
     io.write_stdout.calls.size == count_citations(lines) + 1 and io.write_stdout never failed
   }
 
+  // The tally has a cyclic or unresolved citation just when one of the findings isn't current.
+  claim if succeeds {
+    (result.cyclic + result.unresolved == 0) == all_are_current()
+  }
+
+  // The cache has the limit that was asked for.
+  claim before chase(_, _, cache) { cache.limit == cache_limit }
+
   var cache = Recent.new(cache_limit), tally = Tally {}
   for index, line in lines {
     invariant every stop: Stop {
@@ -118,6 +127,10 @@ fn print_report(lines: [Text], server: lineage.Server, cache_limit: recent.Limit
 
     invariant report.entry.calls.size == count_citations(lines[..index])
     invariant io.write_stdout.calls.size == report.entry.calls.size
+
+    invariant tally.cyclic >= 0 and tally.unresolved >= 0
+    invariant (tally.cyclic + tally.unresolved == 0) == all_are_current()
+    invariant cache.limit == cache_limit
 
     citation = unicode.trim(line)
     if citation.is_empty() { continue }
@@ -131,6 +144,13 @@ fn print_report(lines: [Text], server: lineage.Server, cache_limit: recent.Limit
 }
 
 fn main() -> u8 {
+  // Once the report is written, the exit code is 0 if every citation is current, and otherwise 1.
+  claim if print_report returned _ {
+    result == if all_are_current() { 0 } else { 1 }
+  }
+
+  claim if print_report failed _ { result == 3 }
+
   options = cli.read<Options>("chase") catch e { return cli.report(e) }
   (site, rate) = read_settings() catch e { return io.report(2, "chase: {e}") }
   lines = read_lines(options.file) catch e { return io.report(2, "chase: {e}") }
@@ -157,4 +177,8 @@ spec fn is_from_server(finding: Finding) -> Bool {
 
 spec fn count_citations(lines: [Text]) -> Int {
   lines.count(line => not unicode.trim(line).is_empty())
+}
+
+spec fn all_are_current() -> Bool {
+  every chase(_, _, _) returned finding { finding is :chain(chain) and chain.end is :current(_) }
 }

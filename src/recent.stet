@@ -6,7 +6,7 @@ import ./dockets { Docket }
 
 pub type Limit = Int where it >= 1
 
-pub type Recent { answers: Lru<Docket, Answer>, limit: Limit }
+pub type Recent { answers: Lru<Docket, Answer>, pub readonly limit: Limit }
   claim lru.is_within_limits(@answers) and @answers.max_entries == @limit
   claim @answers.entries.size <= @limit
   claim lru.is_well_formed(@answers)
