@@ -8,8 +8,11 @@ import ./rates { Rate }
 import ./records { Place, Record }
 
 pub type Server { api: web.Client, gap: Duration }
+  claim sends_once(@api)
 
 pub fn Server.new(site: web.Site, rate: Rate) -> Server {
+  claim result.gap == rate.gap()
+
   // When a reused connection breaks, the client sends the request again at once, out of turn.
   network = web.Network { reuse: :never }
   Server { api: web.Client { site, network }, gap: rate.gap() }
@@ -40,6 +43,9 @@ pub fn Server.look_up(self, docket: Docket) -> Answer {
   claim before Server.send_in_turn(_, asked, _) { asked == docket }
   claim if result is :found(stop) { was_received(stop) }
 
+  // The client never makes a further request by itself, which would be out of turn.
+  claim before web.Client.send(api, _, request) { sends_once(api) and request.max_redirects == 0 }
+
   call = web.Request {
     headers: [("accept", "application/json")],
     timeout: 30s,
@@ -49,6 +55,7 @@ pub fn Server.look_up(self, docket: Docket) -> Answer {
 
   result = web.with_retries(call, retry, () => @send_in_turn(docket, call))
   :response(response) = result else return :missed(:unavailable(result.describe()))
+  prove if response.status == 200 { was_sent_back(response) }
 
   match response.status {
     200 if response.truncated => :missed(:unavailable("its reply is too large"))
@@ -62,6 +69,15 @@ pub fn Server.look_up(self, docket: Docket) -> Answer {
 fn Server.send_in_turn(self, docket: Docket, call: web.Request) -> web.SendResult {
   claim before web.Client.send(_, _, _) { rate_limit.wait_for_turn returned _ }
   claim web.Client.send.calls.size <= 1
+  claim if result is :response(response) { was_sent_back(response) }
+
+  // After every request, the limiter is paused for the gap, and for any Retry-After.
+  claim after web.Client.send(_, _, _) returned _ { Pace.pause(@gap) called }
+  claim if result is :response(response) {
+    any now: Moment {
+      if response.retry_after(now) is some(wait) { Pace.pause(wait) called }
+    }
+  }
 
   rate_limit.wait_for_turn(Pace) catch _ { return :canceled(none) }
   result = @api.send("/dockets/{docket.court_id()}/{docket.number()}", call)
@@ -109,6 +125,19 @@ pub spec fn was_shown_to_stay(docket: Docket) -> Bool {
       and reply.docket == :docket(docket)
       and every record in reply.records { records.ends_at(record, reply.docket) }
   }
+}
+
+spec fn was_sent_back(response: web.Response) -> Bool {
+  any web.Client.send(_, _, _) returned sent {
+    sent is :response(it)
+      and it.status == response.status
+      and it.truncated == response.truncated
+      and it.body == response.body
+  }
+}
+
+spec fn sends_once(api: web.Client) -> Bool {
+  api.retry is none and api.network is some(network) and network.reuse is :never
 }
 
 spec fn is_whole(response: web.Response) -> Bool {
