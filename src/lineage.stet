@@ -55,6 +55,8 @@ pub fn Server.look_up(self, docket: Docket) -> Answer {
 
   result = web.with_retries(call, retry, () => @send_in_turn(docket, call))
   :response(response) = result else return :missed(:unavailable(result.describe()))
+
+  // `with_retries` doesn't make up a 200, so these are bytes that one of the tries got.
   prove if response.status == 200 { was_sent_back(response) }
 
   match response.status {

@@ -23,7 +23,7 @@ claim never uses network except [lineage.Server.send_in_turn]
 // say, whether they came just now or from the cache.
 claim before report.entry(_, _, finding) { is_from_server(finding) }
 
-// A docket is never called current if any of the records that came for it takes the case away.
+// A docket is called current only if a whole reply came for it, with no record of a move out.
 claim before report.entry(_, _, finding) {
   if finding is :chain(chain) and chain.end is :current(docket) {
     lineage.was_shown_to_stay(docket)
