@@ -22,7 +22,7 @@
 - A number with no kind in it, such as `47-48`, counts only after a label such as `No.` or `Civ.`, at the start of the line, after a court that starts the line, or in a list of dockets. Elsewhere it's taken for pages or a date.
 - Up to three capitals after the number, as in `(DNH)`, are a judge's initials and not a court. `(D.N.H.)` is the court.
 - A number with a division's letter, such as `H-01-3624`, isn't read. Give it with the office's number.
-- Of several moves out of one docket, the latest is followed, even if its date is in the future or before the case arrived. If the latest ones share a date and go to different dockets, the citation is unresolved.
+- Of several moves out of one docket, the latest is followed, even if its date is in the future or before the case arrived. If the latest ones share a date and go to different dockets, the citation is unresolved. If they go to the same one, the first that's listed is shown.
 - A record of an unknown type, or one that doesn't name its docket, makes the citation unresolved, since it could hide a move.
 - Requests go one at a time, evenly spaced, and each gap is counted from the last reply. A run also waits one gap before its first request. Runs that overlap don't know of each other, so each needs its own share of the rate.
 - A request that's lost or cut short, takes over 30 seconds, or gets a 429, 502, 503 or 504 is tried up to four times in all. Then that citation is unresolved, and the run goes on. A Retry-After on a response of any status holds back every request, for up to a day.
