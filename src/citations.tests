@@ -155,7 +155,7 @@ test "every court is found in a citation" {
 }
 
 test "a normal form means the same when it's read loosely" (docket: Docket) {
-  expect find_mentions(docket.normal_form()).docket() == docket
+  expect read_loosely(docket.normal_form()) == docket
 }
 
 table Piece | text: Str {

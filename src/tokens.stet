@@ -63,6 +63,14 @@ pub fn Cursor.sees_joined(self, class: Class, offset: Int = 0) -> Bool {
   @peek(offset) is some(token) and token.class == class and token.is_joined
 }
 
+// Is true at up to three capitals, which is how a judge's initials are written.
+pub fn Cursor.sees_initials(self, offset: Int = 0) -> Bool {
+  @peek(offset) is some(token)
+    and token.class is :word
+    and token.text.size <= 3
+    and token.text == token.text.upper_ascii()
+}
+
 // Is true if `word`, which is in lower case, is among the tokens between `earlier` and here.
 pub fn Cursor.has_passed(self, word: Str, earlier: Cursor) -> Bool {
   @tokens[earlier.at..@at].any(token => token.text.equals_no_case_ascii(word))

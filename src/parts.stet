@@ -1,0 +1,104 @@
+// Says what each stretch of a citation is: a docket number, a court, or something between them.
+import ./court_names { eat_court }
+import ./courts { Court }
+import ./numbers { Number, eat_label, eat_number }
+import ./tokens { Cursor }
+
+// - `more_numbers`: the number before this begins a list, whose others may not be readable.
+// - `history`: a word that brings in another decision.
+pub type Part =
+  | number(Number)
+  | more_numbers
+  | court(Court)
+  | history
+  | bankruptcy
+  | word(Text)
+  | digits
+  | mark(Text)
+
+// After one of these words, "No. 12-3" isn't a docket.
+const other_numbered_things: [Str] = [
+  "ecf", "doc", "dkt", "order", "exhibit", "ex", "local", "rule",
+]
+
+// These words bring in another decision, as in "aff'd, 12 F.3d 4 (1st Cir.)". A court on one side
+// of them isn't the court of a number on the other.
+const history_words: [Str] = [
+  "aff'd", "aff'g", "affirmed", "affirming", "rev'd", "rev'g", "reversed", "reversing", "vacated",
+  "vacating", "modified", "modifying", "remanded", "remanding", "transferred", "transferring",
+  "denied", "dismissed", "granted", "citing", "quoting",
+]
+
+// A bankruptcy court shares its district's name, but numbers its own cases.
+const bankruptcy_words: [Str] = [
+  "bankr", "bkrtcy", "bankruptcycourt", "bankruptcycase", "bankruptcyno", "advno", "advpro",
+  "advproc", "adversaryno", "adversaryproceeding",
+]
+
+pub fn split(citation: Str) -> List<Part> {
+  all_tokens = tokens.split(citation)
+  var cursor = Cursor.new(all_tokens), parts = List<Part>(), follows_number = false
+
+  // A bare number may begin the citation, follow a court that begins it, or continue a list.
+  var allows_bare = true
+  while cursor.peek() is not none {
+    start = cursor
+    if eat_number(edit cursor, allows_bare) is some(number) {
+      parts.push(:number(number))
+      follows_number = true
+      skip_judge(edit cursor)
+      if cursor.has_passed("nos", start) and continues_list(cursor) { parts.push(:more_numbers) }
+      allows_bare = eat_separator(edit cursor)
+    } else if eat_court(edit cursor, follows_number) is some(court) {
+      parts.push(:court(court))
+      _ = eat_separator(edit cursor)
+      allows_bare = start.is_at_start()
+    } else {
+      parts.push(eat_other(edit cursor))
+      allows_bare = false
+    }
+  }
+
+  parts
+}
+
+fn eat_other(edit cursor: Cursor) -> Part {
+  if cursor.eat_any(bankruptcy_words) { return :bankruptcy }
+  if cursor.eat_any(history_words) { return :history }
+
+  token = cursor.peek() else panic("the citation hasn't ended")
+  part: Part = match token.class {
+    :word => :word(token.text)
+    :digits => :digits
+    :mark => :mark(token.text)
+  }
+
+  if cursor.eat_any(other_numbered_things) { _ = eat_label(edit cursor) } else { cursor.advance() }
+  part
+}
+
+// Passes the "-JSR" of "04-cv-12-JSR" or the "(JSR)" of "04 Civ. 12 (JSR)".
+fn skip_judge(edit cursor: Cursor) {
+  loop {
+    if cursor.sees_mark("-") and cursor.sees_initials(1) {
+      cursor.advance(2)
+    } else if cursor.sees_mark("(") and cursor.sees_initials(1) and cursor.sees_mark(")", 2) {
+      cursor.advance(3)
+    } else {
+      return
+    }
+  }
+}
+
+fn eat_separator(edit cursor: Cursor) -> Bool {
+  has_mark = cursor.eat_any([",", ";", ":", "/"])
+  cursor.eat_any(["and", "&"]) or has_mark
+}
+
+// Is true after the first number of "Nos. 04-12, -13" or "Nos. 04-12 to 04-15".
+fn continues_list(cursor: Cursor) -> Bool {
+  var rest = cursor
+  has_link = eat_separator(edit rest) or rest.eat_any(["to", "through"])
+  _ = rest.eat("-")
+  has_link and rest.sees(:digits)
+}
