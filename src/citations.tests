@@ -47,6 +47,18 @@ test "a bankruptcy or state court isn't taken for a federal one of a similar nam
   expect normalize("No. 04-12 ({court} 2004)") fails :bankruptcy
 }
 
+test "a state's circuit or a party's name isn't taken for a federal court" {
+  citation = each(
+    "No. 04-12 (La. Ct. App., 1st Cir. 2005)",
+    "No. 04-12 (9th Cir., B.A.P. 2005)",
+    "Superior Court, District of Columbia, No. 04-12",
+    "U.S. Court of Appeals, District of Columbia, No. 04-12",
+    "Mad, Inc. v. Roe, No. 04-12",
+    "Doe v. Roe, D.M.D., No. 04-12",
+  )
+  expect normalize(citation) fails _
+}
+
 const bankruptcy_labels: [Str] = [
   "Bankruptcy",
   "Bankruptcy Case",
