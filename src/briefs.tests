@@ -1,0 +1,106 @@
+// These tests build citations whose right reading is known from how they were built. Many use
+// made-up words, so that no list of known words could pass them.
+import ./citations
+import ./courts { Court }
+
+// Returns the docket that a citation is read as, or none if it's refused.
+fn reading(citation: Str) -> Text? {
+  citations.normalize(citation).normal_form() catch _ { none }
+}
+
+type Letter = u8 where 'a' <= it <= 'z'
+
+data MadeUp { letters: List<Letter> }
+
+MadeUp is Shown {
+  fn text(self) -> Text { "Zq{@letters.map(letter => "{Char(letter)}").join("")}" }
+}
+
+// ## What has to be read
+
+// Refusing everything would pass most of the tests below, but not this one.
+test "ordinary citations are read" {
+  (citation, docket) = each(
+    ("United States Court of Appeals, First Circuit, No. 04-12", "ca1 04-12"),
+    ("U.S. District Court, District of Columbia, No. 04-12", "dcd 04-12"),
+    ("No. 04-12 (U.S. Dist. Ct., D. Mass. 2004)", "mad 04-12"),
+    ("Doe v. Superior Court, No. 04-12 (9th Cir. 2004)", "ca9 04-12"),
+    ("Doe v. Superior Court (9th Cir., Jan. 3, 2004, No. 04-12)", "ca9 04-12"),
+    ("Doe v. Roe, Inc. (9th Cir. Jan. 3, 2004) No. 04-12", "ca9 04-12"),
+    ("No. 04-12, 2004 U.S. App. LEXIS 123, at *2 n.3 (9th Cir. 2004) (per curiam)", "ca9 04-12"),
+    ("No. 04-12, slip op. (9th Cir., decided Jan. 3, 2004) (en banc)", "ca9 04-12"),
+    ("Doe v. Roe, 9th Cir., No. 04-12", "ca9 04-12"),
+    ("9th Cir., In re Roe, No. 04-12", "ca9 04-12"),
+    ("No. 04-12-ag, 2d Cir.", "ca2 04-12"),
+    ("Brief at 3, Doe v. Roe, 12 F.3d 3 (2d Cir. 2005) (No. 04-12), 2004 WL 1234", "ca2 04-12"),
+    ("(S.D.N.Y.) Doe v. Roe, No. 04-12", "nysd 04-12"),
+    ("Doe v. Roe, N.D. Ill., Eastern Division, No. 04-12", "ilnd 04-12"),
+    ("Doe v. Roe (N.D. Ill., Eastern Division), Master File No. 04-12", "ilnd 04-12"),
+    ("Doe v. City of Austin, Tex., No. 04-12 (W.D. Tex.)", "txwd 04-12"),
+    ("No. CV 04-12 ABC (AJWx), 2004 WL 12 (C.D. Cal.)", "cacd 04-cv-12"),
+    ("No. 04-12 (Young, J.) (Lead Case) (ECF No. 3) (D. Mass.)", "mad 04-12"),
+    ("No. 04-12 (Judge Young) (slip op.) (filed Jan. 3, 2004) (D. Mass.)", "mad 04-12"),
+    ("No. S1 04 Cr. 12 (S.D.N.Y.)", "nysd 04-cr-12"),
+    ("04-cv-12 (Doe v. Roe) SDNY", "nysd 04-cv-12"),
+    ("04-cv-12; Doe v. Roe; SDNY", "nysd 04-cv-12"),
+    ("SDNY-04-cv-12", "nysd 04-cv-12"),
+    ("12. 04 Civ. 12 (S.D.N.Y.)", "nysd 04-cv-12"),
+    ("Doe v. IBM: 04-cv-12 (S.D.N.Y.)", "nysd 04-cv-12"),
+    ("Doe v. School Dist. No. 1, 04-cv-12 (D. Colo.)", "cod 04-cv-12"),
+    ("No. 04-12, Docket No. 15, slip op. 12-13 (D. Mass.)", "mad 04-12"),
+    ("No. 04-12, 123 F. Supp. 45, 47-48 (D. Mass.)", "mad 04-12"),
+    ("No. 04-12, 3/4/04 (D. Mass.)", "mad 04-12"),
+    ("Doe v. Roe, Trustee in Bankruptcy, No. 04-12 (D. Mass.)", "mad 04-12"),
+    ("Doe v. Adv. Micro Devices, No. 04-12 (D. Mass.)", "mad 04-12"),
+    ("In re Asbestos (No. VI), No. MDL-875, Pretrial Order No. 6 (E.D. Pa.)", "jpml mdl-875"),
+    ("In re Flight No. 007 (No. 2), MDL Docket No. 565 (D.D.C.)", "jpml mdl-565"),
+    ("In re Drywall, MDL No. 2047, 09-cv-12 (E.D. La.)", "laed 09-cv-12"),
+    ("MDL No. 875 (E.D. Pa.), No. 2:91-cv-12", "paed 2:91-cv-12"),
+  )
+  expect reading(citation) == docket
+}
+
+// ## The court
+
+// The states have numbered circuits too, and the District of Columbia has courts of its own.
+fn shared_names() -> List<Text> {
+  circuits = Court.all.filter(court => court.hears_appeals())
+  circuits.flat_map(court => ["{court.abbreviation}", "{court.title}"]) + ["District of Columbia"]
+}
+
+test "a name that other courts share isn't federal once any word qualifies it" (word: MadeUp) {
+  for name in shared_names() {
+    for mark in [" ", ", ", " - ", ": ", "/"] {
+      for court in ["{word}{mark}{name}", "{name}{mark}{word}", "{name} ({word})"] {
+        expect reading("Doe v. Roe, No. 04-12 ({court} 2004)") is none
+        expect reading("Doe v. Roe, No. 04-12, {court}") is none
+        expect reading("{court}, No. 04-12") is none
+      }
+    }
+
+    expect reading("No. 04-12, {word} Ct. App. ({name})") is none
+  }
+}
+
+test "a federal court's own title leads to a court of that sort, and never to the other" {
+  for court in Court.all {
+    for link in [", ", " for the "] {
+      in_district = reading("United States District Court{link}{court.title}, No. 04-12")
+      on_appeal = reading("U.S. Court of Appeals{link}{court.title}, No. 04-12")
+      expect (in_district == "{court.name} 04-12") == not court.hears_appeals()
+      expect (on_appeal == "{court.name} 04-12") == court.hears_appeals()
+    }
+  }
+}
+
+test "no party's short name or degree is a court" {
+  ids = Court.all.filter(court => not court.hears_appeals()).map(court => "{court.name}")
+  words = ids.filter(id => id.size == 3).map(id => id[..1].upper_ascii() + id[1..])
+  names = words + ["D.M.D.", "M.Ed.", "D.Sc."]
+  for name in names {
+    for parties in ["{name}, Inc. v. Roe", "Doe v. Roe, {name}"] {
+      expect reading("{parties}, No. 04-12") is none
+      expect reading("{parties}, No. 04-12 (S.D.N.Y.)") == "nysd 04-12"
+    }
+  }
+}
