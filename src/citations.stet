@@ -11,6 +11,7 @@ pub table Unreadable | message: Str {
   several_numbers    | "there's more than one docket number, so give each its own line"
   no_court           | "no federal district court or court of appeals was found"
   several_courts     | "there's more than one court"
+  doubtful_court     | "the court is in doubt, so give its name alone, in parentheses"
   bankruptcy         | "bankruptcy dockets can't be followed"
 }
 
@@ -60,16 +61,48 @@ fn only(candidates: [Number]) -> Number {
   candidates.first() else fail Unreadable.no_number
 }
 
+// ## The court
+
 // Returns the court of the number that's at `number_at`.
 fn court_of(line: [Part], number_at: Int) -> Court {
-  var found = Set<Court>()
-  for at, part in line {
-    if part is :history and at > number_at { break }
-    if part is :history { found = Set() }
-    if part is :court(court) { found.add(court) }
+  var found = Set<Court>(), has_doubt = false
+  for at in clause_start(line, number_at)..clause_end(line, number_at) {
+    :court(name) = line[at] else continue
+    found.add(name.court)
+    match name.certainty {
+      :certain => {}
+      :shared => if is_qualified(line[..at], line[at + 1..]) { has_doubt = true }
+      :contradicted => has_doubt = true
+    }
   }
 
   if found.size > 1 { fail Unreadable.several_courts }
   [court] = found.keys() else fail Unreadable.no_court
+  if has_doubt { fail Unreadable.doubtful_court }
   court
 }
+
+fn clause_start(line: [Part], number_at: Int) -> Int {
+  line[..number_at].find_last_where(part => part is :history) else 0
+}
+
+fn clause_end(line: [Part], number_at: Int) -> Int {
+  number_at + (line[number_at..].find_where(part => part is :history) else line.size - number_at)
+}
+
+// Is true if words beside a name could say whose court it is, as in "La. App., 1st Cir.".
+fn is_qualified(earlier: [Part], later: [Part]) -> Bool {
+  // Nearly anything may come before a court's parentheses, such as "slip op." or "Inc.".
+  var words_before = parts.last_words(earlier)
+  if earlier.last() is some(:mark("(")) and not parts.has_word(words_before, court_words) {
+    words_before = []
+  }
+
+  may_qualify(words_before) or may_qualify(parts.first_words(later))
+}
+
+const court_words: [Str] = ["court", "ct", "app", "appeal", "appeals"]
+
+fn may_qualify(words: [Part]) -> Bool { not words.is_empty() and not is_case_name(words) }
+
+fn is_case_name(words: [Part]) -> Bool { parts.has_word(words, ["v", "vs", "re"]) }

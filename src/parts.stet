@@ -1,18 +1,18 @@
 // Says what each stretch of a citation is: a docket number, a court, or something between them.
-import ./court_names { eat_court }
-import ./courts { Court }
+import ./court_names { CourtName, date_words, eat_court }
 import ./numbers { Number, eat_label, eat_number }
-import ./tokens { Cursor }
+import ./tokens { Cursor, Token }
 
 // - `more_numbers`: the number before this begins a list, whose others may not be readable.
 // - `history`: a word that brings in another decision.
 pub type Part =
   | number(Number)
   | more_numbers
-  | court(Court)
+  | court(CourtName)
   | history
   | bankruptcy
-  | word(Text)
+  | date_word
+  | word(Token)
   | digits
   | mark(Text)
 
@@ -46,11 +46,11 @@ pub fn split(citation: Str) -> List<Part> {
     if eat_number(edit cursor, allows_bare) is some(number) {
       parts.push(:number(number))
       follows_number = true
-      skip_judge(edit cursor)
+      skip_suffixes(edit cursor)
       if cursor.has_passed("nos", start) and continues_list(cursor) { parts.push(:more_numbers) }
       allows_bare = eat_separator(edit cursor)
-    } else if eat_court(edit cursor, follows_number) is some(court) {
-      parts.push(:court(court))
+    } else if eat_court(edit cursor, follows_number) is some(name) {
+      parts.push(:court(name))
       _ = eat_separator(edit cursor)
       allows_bare = start.is_at_start()
     } else {
@@ -65,10 +65,11 @@ pub fn split(citation: Str) -> List<Part> {
 fn eat_other(edit cursor: Cursor) -> Part {
   if cursor.eat_any(bankruptcy_words) { return :bankruptcy }
   if cursor.eat_any(history_words) { return :history }
+  if cursor.eat_any(date_words) { return :date_word }
 
   token = cursor.peek() else panic("the citation hasn't ended")
   part: Part = match token.class {
-    :word => :word(token.text)
+    :word => :word(token)
     :digits => :digits
     :mark => :mark(token.text)
   }
@@ -77,10 +78,10 @@ fn eat_other(edit cursor: Cursor) -> Part {
   part
 }
 
-// Passes the "-JSR" of "04-cv-12-JSR" or the "(JSR)" of "04 Civ. 12 (JSR)".
-fn skip_judge(edit cursor: Cursor) {
+// Passes the "-JSR" of "04-cv-12-JSR", the "(JSR)" of "04 Civ. 12 (JSR)" or the "-ag" of "04-12-ag".
+fn skip_suffixes(edit cursor: Cursor) {
   loop {
-    if cursor.sees_mark("-") and cursor.sees_initials(1) {
+    if cursor.sees_mark("-") and (cursor.sees_initials(1) or sees_appeal_type(cursor, 1)) {
       cursor.advance(2)
     } else if cursor.sees_mark("(") and cursor.sees_initials(1) and cursor.sees_mark(")", 2) {
       cursor.advance(3)
@@ -88,6 +89,14 @@ fn skip_judge(edit cursor: Cursor) {
       return
     }
   }
+}
+
+fn sees_appeal_type(cursor: Cursor, offset: Int) -> Bool {
+  cursor.peek(offset) is some(token)
+    and token.class is :word
+    and token.text.size == 2
+    and token.is_joined
+    and not cursor.sees_joined(:digits, offset + 1)  // "-ca2" is a court.
 }
 
 fn eat_separator(edit cursor: Cursor) -> Bool {
@@ -101,4 +110,27 @@ fn continues_list(cursor: Cursor) -> Bool {
   has_link = eat_separator(edit rest) or rest.eat_any(["to", "through"])
   _ = rest.eat("-")
   has_link and rest.sees(:digits)
+}
+
+// ## Runs of words
+
+// Returns the words that these parts begin with, looking past any links.
+pub fn first_words(parts: [Part]) -> [Part] {
+  rest = parts[(parts.find_where(part => not is_link(part)) else parts.size)..]
+  rest[..(rest.find_where(part => part is not :word(_)) else rest.size)]
+}
+
+// Returns the words that these parts end with, looking past any links.
+pub fn last_words(parts: [Part]) -> [Part] {
+  rest = parts[..((parts.find_last_where(part => not is_link(part)) else -1) + 1)]
+  rest[((rest.find_last_where(part => part is not :word(_)) else -1) + 1)..]
+}
+
+// Any mark but ")" may join the pieces of a name.
+fn is_link(part: Part) -> Bool { part is :mark(mark) and mark != ")" }
+
+pub fn has_word(parts: [Part], spellings: [Str]) -> Bool {
+  parts.any(part => {
+    part is :word(word) and spellings.any(spelling => word.text.equals_no_case_ascii(spelling))
+  })
 }

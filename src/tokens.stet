@@ -6,6 +6,13 @@ pub type Class = word | digits | mark
 // `is_joined` is true if no space or period comes between this token and the one before it.
 pub data Token { class: Class, text: Text, is_joined: Bool }
 
+// Is true for up to three capitals, which is how a judge's initials are written.
+pub fn Token.is_initials(self) -> Bool {
+  @class is :word and @text.size <= 3 and @text == @text.upper_ascii()
+}
+
+pub fn Token.is_capitalized(self) -> Bool { @text.get(0) is some('A'..='Z') }
+
 pub fn split(citation: Str) -> List<Token> {
   var tokens = List<Token>(), is_joined = false
 
@@ -63,17 +70,15 @@ pub fn Cursor.sees_joined(self, class: Class, offset: Int = 0) -> Bool {
   @peek(offset) is some(token) and token.class == class and token.is_joined
 }
 
-// Is true at up to three capitals, which is how a judge's initials are written.
 pub fn Cursor.sees_initials(self, offset: Int = 0) -> Bool {
-  @peek(offset) is some(token)
-    and token.class is :word
-    and token.text.size <= 3
-    and token.text == token.text.upper_ascii()
+  @peek(offset) is some(token) and token.is_initials()
 }
+
+pub fn Cursor.tokens_since(self, earlier: Cursor) -> [Token] { @tokens[earlier.at..@at] }
 
 // Is true if `word`, which is in lower case, is among the tokens between `earlier` and here.
 pub fn Cursor.has_passed(self, word: Str, earlier: Cursor) -> Bool {
-  @tokens[earlier.at..@at].any(token => token.text.equals_no_case_ascii(word))
+  @tokens_since(earlier).any(token => token.text.equals_no_case_ascii(word))
 }
 
 pub fn Cursor.advance(edit self, count: Int = 1) { @at += count }
