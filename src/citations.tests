@@ -104,6 +104,18 @@ test "a number doesn't take its court from another decision" {
   expect normalize("No. 04-12, aff'd, 12 F.3d 4 (1st Cir.)") fails :no_court
 }
 
+test "a number doesn't take the court of an appeal, an MDL or another case on its line" {
+  citation = each(
+    "No. 04-12, consolidated into MDL No. 875 (E.D. Pa.)",
+    "9 F. Supp. 2d 8 (D. Mass. 2004), appeal docketed, No. 05-99",
+    "9 F.3d 4 (1st Cir. 2004), petition for cert. filed (U.S. Jan. 3, 2005) (No. 05-99)",
+    "No. 04-12 (Cal. Super. Ct.), removed, 9 F. Supp. 2d 8 (N.D. Cal.)",
+    "Doe v. Roe, No. 04-12 (Fed. Cl. 2004); Poe v. Coe, 9 F.3d 4 (Fed. Cir. 2005)",
+    "No. 04-12, aff\u{fffd}d, 9 F.3d 4 (1st Cir.)",
+  )
+  expect normalize(citation) fails :no_court
+}
+
 // These are written out, so that a word which is dropped from `history_words` is noticed.
 const words_between_decisions: [Str] = [
   "aff'd", "aff'g", "affirmed", "affirming", "rev'd", "rev'g", "reversed", "reversing", "vacated",
