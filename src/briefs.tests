@@ -104,3 +104,23 @@ test "no party's short name or degree is a court" {
     }
   }
 }
+
+test "a court stays with its own decision, whatever brings in the next one" (word: MadeUp) {
+  signal = "{word}".lower_ascii()
+  for link in [", {signal}, ", ", {signal} by ", "; {signal} ", "; {word} v. Poe, "] {
+    for other in ["9 F.3d 4 (1st Cir. 2005)", "MDL No. 875 (E.D. Pa.)"] {
+      expect reading("Doe v. Roe, No. 04-12{link}{other}") is none
+      expect reading("Doe v. Roe, {other}{link}No. 04-12") is none
+      expect reading("Doe v. Roe, No. 04-12 (D. Mass.){link}{other}") == "mad 04-12"
+      expect reading("Doe v. Roe, {other}{link}No. 04-12 (D. Mass.)") == "mad 04-12"
+    }
+  }
+}
+
+test "a number that has a court of another sort never gets a federal one" (word: MadeUp) {
+  for court in ["{word} 2004", "{word}, 2004", "{word}. Ct.", "{word} Jan. 3, 2004", "U.S."] {
+    expect reading("No. 04-12 ({court}), 9 F.3d 4 (1st Cir.)") is none
+    expect reading("No. 04-12 ({court}) (N.D. Cal.)") is none
+    expect reading("9 F.3d 4 (1st Cir.) ({court}) (No. 04-12)") is none
+  }
+}
