@@ -40,6 +40,8 @@ test "ordinary citations are read" {
     ("No. CV 04-12 ABC (AJWx), 2004 WL 12 (C.D. Cal.)", "cacd 04-cv-12"),
     ("No. 04-12 (Young, J.) (Lead Case) (ECF No. 3) (D. Mass.)", "mad 04-12"),
     ("No. 04-12 (Judge Young) (slip op.) (filed Jan. 3, 2004) (D. Mass.)", "mad 04-12"),
+    ("No. 04 Civ. 12 (J.S.R.) (S.D.N.Y.)", "nysd 04-cv-12"),
+    ("sdny, doe v. roe, no. 04-12", "nysd 04-12"),
     ("No. S1 04 Cr. 12 (S.D.N.Y.)", "nysd 04-cr-12"),
     ("04-cv-12 (Doe v. Roe) SDNY", "nysd 04-cv-12"),
     ("04-cv-12; Doe v. Roe; SDNY", "nysd 04-cv-12"),

@@ -1,5 +1,6 @@
 // Finds the one docket that a loosely written citation names. Where there's doubt it refuses,
 // because a wrong guess would be reported as some other case's history.
+import ./clauses
 import ./courts { Court }
 import ./dockets { Docket }
 import ./numbers { Garbled, Number }
@@ -66,8 +67,7 @@ fn only(candidates: [Number]) -> Number {
 // Returns the court of the number that's at `number_at`.
 fn court_of(line: [Part], number_at: Int) -> Court {
   var found = Set<Court>(), has_doubt = false
-  for at in clause_start(line, number_at)..clause_end(line, number_at) {
-    :court(name) = line[at] else continue
+  for (at, name) in clauses.courts_for(line, number_at) {
     found.add(name.court)
     match name.certainty {
       :certain => {}
@@ -80,14 +80,6 @@ fn court_of(line: [Part], number_at: Int) -> Court {
   [court] = found.keys() else fail Unreadable.no_court
   if has_doubt { fail Unreadable.doubtful_court }
   court
-}
-
-fn clause_start(line: [Part], number_at: Int) -> Int {
-  line[..number_at].find_last_where(part => part is :history) else 0
-}
-
-fn clause_end(line: [Part], number_at: Int) -> Int {
-  number_at + (line[number_at..].find_where(part => part is :history) else line.size - number_at)
 }
 
 // Is true if words beside a name could say whose court it is, as in "La. App., 1st Cir.".
@@ -103,6 +95,4 @@ fn is_qualified(earlier: [Part], later: [Part]) -> Bool {
 
 const court_words: [Str] = ["court", "ct", "app", "appeal", "appeals"]
 
-fn may_qualify(words: [Part]) -> Bool { not words.is_empty() and not is_case_name(words) }
-
-fn is_case_name(words: [Part]) -> Bool { parts.has_word(words, ["v", "vs", "re"]) }
+fn may_qualify(words: [Part]) -> Bool { not words.is_empty() and not parts.is_case_name(words) }

@@ -120,7 +120,9 @@ test "a number doesn't take the court of an appeal, an MDL or another case on it
 const words_between_decisions: [Str] = [
   "aff'd", "aff'g", "affirmed", "affirming", "rev'd", "rev'g", "reversed", "reversing", "vacated",
   "vacating", "modified", "modifying", "remanded", "remanding", "transferred", "transferring",
-  "cert. denied", "appeal dismissed", "reh'g granted", "citing", "quoting", "Remanded",
+  "cert. denied", "appeal dismissed", "reh'g granted", "citing", "quoting", "Remanded", "Removed",
+  "Overruled", "Cert. Filed", "Appeal Docketed", "Appeal Filed", "Consolidated into",
+  "Consolidated with",
 ]
 
 test "no word of a case's history lets a court across, in either direction" {

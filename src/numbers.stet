@@ -89,7 +89,7 @@ fn eat_case_number(edit cursor: Cursor, allows_bare: Bool) -> Number? {
 
 // Passes words such as "Case No.", and returns whether there were any.
 pub fn eat_label(edit cursor: Cursor) -> Bool {
-  has_noun = cursor.eat_any(["case", "docket"])
+  has_noun = cursor.eat_any(["case", "docket", "leadcase", "masterdocket", "masterfile"])
   has_sign = cursor.eat_any(["no", "nos", "number", "#"])
   if has_noun or has_sign { _ = cursor.eat(":") }
   has_noun or has_sign

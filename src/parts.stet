@@ -5,6 +5,7 @@ import ./tokens { Cursor, Token }
 
 // - `more_numbers`: the number before this begins a list, whose others may not be readable.
 // - `history`: a word that brings in another decision.
+// - `other_label`: words such as "ECF No.", after which a number isn't a docket's.
 pub type Part =
   | number(Number)
   | more_numbers
@@ -12,6 +13,7 @@ pub type Part =
   | history
   | bankruptcy
   | date_word
+  | other_label
   | word(Token)
   | digits
   | mark(Text)
@@ -26,7 +28,8 @@ const other_numbered_things: [Str] = [
 const history_words: [Str] = [
   "aff'd", "aff'g", "affirmed", "affirming", "rev'd", "rev'g", "reversed", "reversing", "vacated",
   "vacating", "modified", "modifying", "remanded", "remanding", "transferred", "transferring",
-  "denied", "dismissed", "granted", "citing", "quoting",
+  "denied", "dismissed", "granted", "citing", "quoting", "removed", "overruled", "cert",
+  "appealdocketed", "appealfiled", "consolidatedinto", "consolidatedwith",
 ]
 
 // A bankruptcy court shares its district's name, but numbers its own cases.
@@ -66,16 +69,18 @@ fn eat_other(edit cursor: Cursor) -> Part {
   if cursor.eat_any(bankruptcy_words) { return :bankruptcy }
   if cursor.eat_any(history_words) { return :history }
   if cursor.eat_any(date_words) { return :date_word }
+  if cursor.eat_any(other_numbered_things) {
+    _ = eat_label(edit cursor)
+    return :other_label
+  }
 
   token = cursor.peek() else panic("the citation hasn't ended")
-  part: Part = match token.class {
+  cursor.advance()
+  match token.class {
     :word => :word(token)
     :digits => :digits
     :mark => :mark(token.text)
   }
-
-  if cursor.eat_any(other_numbered_things) { _ = eat_label(edit cursor) } else { cursor.advance() }
-  part
 }
 
 // Passes the "-JSR" of "04-cv-12-JSR", the "(JSR)" of "04 Civ. 12 (JSR)" or the "-ag" of "04-12-ag".
@@ -134,3 +139,5 @@ pub fn has_word(parts: [Part], spellings: [Str]) -> Bool {
     part is :word(word) and spellings.any(spelling => word.text.equals_no_case_ascii(spelling))
   })
 }
+
+pub fn is_case_name(parts: [Part]) -> Bool { has_word(parts, ["v", "vs", "re"]) }
