@@ -153,6 +153,18 @@ test "a citation of two dockets is refused" {
   expect normalize("No. 04-cv-12l4 (D. Mass.)") fails :garbled_number
 }
 
+test "a piece of a number isn't taken for the whole" {
+  expect normalize(
+    "No. {each("H-01-cv-3624", "l:04-cv-12", "10-04-cv-12", "04-cv-12|4")} (S.D. Tex.)"
+  ) fails _
+  expect normal("No. 1: 04-cv-12 (D. Mass.)") == "mad 1:04-cv-12"
+  expect normal("MDL No. 00-MD-1358 (S.D.N.Y.)") == "nysd 00-md-1358"
+}
+
+test "a footnote's mark isn't a digit of the number" {
+  expect normal("No. 04-cv-123\u{b2} (D. Mass.)") == "mad 04-cv-123"
+}
+
 test "a list whose later numbers are cut short isn't taken for its first docket" {
   list = each(
     "Nos. 04-12, -13",
