@@ -1,5 +1,6 @@
 // These tests build citations whose right reading is known from how they were built. Many use
 // made-up words, so that no list of known words could pass them.
+import unicode
 import ./citations
 import ./courts { Court }
 
@@ -124,5 +125,51 @@ test "a number that has a court of another sort never gets a federal one" (word:
     expect reading("No. 04-12 ({court}), 9 F.3d 4 (1st Cir.)") is none
     expect reading("No. 04-12 ({court}) (N.D. Cal.)") is none
     expect reading("9 F.3d 4 (1st Cir.) ({court}) (No. 04-12)") is none
+  }
+}
+
+// ## The number
+
+type Digit = Int where 1 <= it <= 9
+
+const number_forms: [Str] = ["04-cv-1234", "04 Civ. 1234", "04cv1234", "04-1234"]
+
+test "what comes before a number's year is its office, or else the number is refused" (
+  office: Digit,
+  letter: Letter,
+) {
+  capital = "{Char(letter)}".upper_ascii()
+  for number in number_forms {
+    for link in [":", ": ", "-", " - ", " ", ".", "/", ";", "\u{fffd}"] {
+      for head in ["{office}", "1{office}"] {
+        if reading("No. {head}{link}{number} (D. Mass.)") is some(docket) {
+          expect docket.starts_with("mad {head}:04-") and docket.ends_with("-1234")
+        }
+      }
+
+      for head in ["Z{capital}", "l", "10{office}"] {
+        expect reading("No. {head}{link}{number} (D. Mass.)") is none
+      }
+    }
+
+    for head in ["Z{capital}-", "l:", "10{office}:", "{office}: "] {
+      expect reading("Doe v. Roe, {head}{number} (D. Mass.)") is none
+    }
+  }
+}
+
+test "an MDL's case number is never read as the panel's number" (year: Digit) {
+  for number in ["0{year}-MD-1358", "0{year} MD 1358", "0{year}md1358", "0{year}-1358"] {
+    expect reading("MDL No. {number} (S.D.N.Y.)") == "nysd 0{year}-md-1358"
+    expect reading("MDL No. 1:{number} (S.D.N.Y.)") == "nysd 1:0{year}-md-1358"
+  }
+}
+
+test "no character in the middle of a serial cuts it short, or becomes a digit" {
+  for code in 0x21..0x2500 {
+    char = Char.of(u32(code)) else panic("these are all characters")
+    if char.is_digit() or unicode.nfkc("{char}") == "(" { continue }  // "(3)" picks a defendant.
+    expect reading("No. 04-cv-12{char}34 (D. Mass.)") is none | some("mad 04-cv-1234")
+    expect reading("No. 04-cv-12{char} (D. Mass.)") is none | some("mad 04-cv-12")
   }
 }
