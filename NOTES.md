@@ -23,7 +23,8 @@
 - If a line has both an MDL number and a case's own number, the case is followed.
 - A number with no kind in it, such as `47-48`, counts only after a label such as `No.` or `Civ.`, at the start of the line, after a court that starts the line, or in a list of dockets. Elsewhere it's taken for pages or a date.
 - Up to three capitals after the number, as in `(DNH)`, are a judge's initials and not a court. `(D.N.H.)` is the court.
-- A number with a division's letter, such as `H-01-3624`, isn't read. Give it with the office's number.
+- A number that begins with a division's or a judge's letters, such as `H-01-cv-3624`, isn't read. Give it with the office's number. `1: 04-cv-12`, with a space, is read only after `No.`.
+- A raised footnote mark is no part of a number.
 - Of several moves out of one docket, the latest is followed, even if its date is in the future or before the case arrived. If the latest ones share a date and go to different dockets, the citation is unresolved. If they go to the same one, the first that's listed is shown.
 - A record of an unknown type, or one that doesn't name its docket, makes the citation unresolved, since it could hide a move.
 - Requests go one at a time, evenly spaced, and each gap is counted from the last reply. A run also waits one gap before its first request. Runs that overlap don't know of each other, so each needs its own share of the rate.

@@ -52,6 +52,8 @@ test "ordinary citations are read" {
     ("Doe v. School Dist. No. 1, 04-cv-12 (D. Colo.)", "cod 04-cv-12"),
     ("No. 04-12, Docket No. 15, slip op. 12-13 (D. Mass.)", "mad 04-12"),
     ("No. 04-12, 123 F. Supp. 45, 47-48 (D. Mass.)", "mad 04-12"),
+    ("No. 04-12 *3 (D. Mass.)", "mad 04-12"),
+    ("04-cv-12,SDNY,3", "nysd 04-cv-12"),
     ("No. 04-12, 3/4/04 (D. Mass.)", "mad 04-12"),
     ("Doe v. Roe, Trustee in Bankruptcy, No. 04-12 (D. Mass.)", "mad 04-12"),
     ("Doe v. Adv. Micro Devices, No. 04-12 (D. Mass.)", "mad 04-12"),

@@ -9,6 +9,7 @@ import ./parts { Part }
 pub table Unreadable | message: Str {
   no_number          | "no docket number was found"
   garbled_number     | "the docket number is garbled, or is a range"
+  partial_number     | "the docket number begins with something other than an office or a year"
   several_numbers    | "there's more than one docket number, so give each its own line"
   no_court           | "no federal district court or court of appeals was found"
   several_courts     | "there's more than one court"
@@ -31,6 +32,7 @@ pub proof fn normalizing_twice_changes_nothing(citation: Str) {
 fn read_loosely(citation: Str) -> Docket {
   line = parts.split(citation) catch Garbled(_) { fail Unreadable.garbled_number }
   if line.has(:bankruptcy) { fail Unreadable.bankruptcy }
+  if line.has(:end_of_number) { fail Unreadable.partial_number }
 
   meant = number_meant(line)
   match meant {

@@ -38,7 +38,7 @@ const kind_spellings: List<(Text, Kind)> = [
 // too, so that's a number only after a label or a kind, or where `allows_bare` is true.
 pub fn eat_number(edit cursor: Cursor, allows_bare: Bool) -> Number? {
   var mdl = cursor
-  if eat_mdl(edit mdl) is some(serial) {
+  if not sees_mdl_case(cursor) and eat_mdl(edit mdl) is some(serial) {
     cursor = mdl
     return :mdl(serial)
   }
@@ -47,6 +47,16 @@ pub fn eat_number(edit cursor: Cursor, allows_bare: Bool) -> Number? {
   number = try eat_case_number(edit case, allows_bare)
   cursor = case
   number
+}
+
+// Is true at "MDL No. 00-MD-1358", whose first digits are a year or an office, and not the panel's.
+fn sees_mdl_case(cursor: Cursor) -> Bool {
+  var head = cursor, case = cursor
+  if not head.eat("mdl") { return false }
+  _ = eat_label(edit head)
+  head.eat_digits() is some(digits)
+    and digits.size <= 2
+    and eat_case_number(edit case, allows_bare: false) is not none
 }
 
 fn eat_mdl(edit cursor: Cursor) -> Serial? {
@@ -58,6 +68,7 @@ fn eat_mdl(edit cursor: Cursor) -> Serial? {
 }
 
 fn eat_case_number(edit cursor: Cursor, allows_bare: Bool) -> Number? {
+  start = cursor
   says_ca = cursor.sees_spelling("ca")
 
   // After another word, "C" or "MD" is more likely the end of a name, as in "Jones P.C. No. 94-12".
@@ -67,7 +78,14 @@ fn eat_case_number(edit cursor: Cursor, allows_bare: Bool) -> Number? {
   if has_label { leading_kind = eat_kind(edit cursor) else leading_kind }
   if leading_kind is not none { _ = cursor.eat("-") }
 
-  office = eat_office(edit cursor)
+  // "Case 1: " may number a list, and "School Dist. No. 1: " may end a name.
+  allows_space = cursor.has_passed("no", start) and not start.sees(:word, -1)
+  office = eat_office(edit cursor, allows_space)
+  if office is not none and eat_kind(edit cursor) is some(kind) {  // "3:CV-94-12"
+    leading_kind = kind
+    _ = cursor.eat("-")
+  }
+
   year = try year_of(try cursor.eat_digits())
   has_dash = cursor.eat("-")
   inner_kind = eat_kind(edit cursor)
@@ -77,6 +95,7 @@ fn eat_case_number(edit cursor: Cursor, allows_bare: Bool) -> Number? {
     return none
   }
 
+  if inner_kind is none and sees_year_kind_and_serial(cursor) { fail Garbled {} }
   serial = try eat_serial(edit cursor)
   kind = inner_kind else leading_kind else trailing_kind(cursor)
 
@@ -115,12 +134,27 @@ fn trailing_kind(cursor: Cursor) -> Kind? {
   }
 }
 
+// Is true after the "10-" of "10-04-cv-12", which was therefore not a year.
+fn sees_year_kind_and_serial(cursor: Cursor) -> Bool {
+  var rest = cursor
+  digits = rest.eat_digits() else return false
+  _ = rest.eat("-")
+  has_kind = eat_kind(edit rest) is not none
+  _ = rest.eat("-")
+  digits.size == 2 and has_kind and rest.sees(:digits)
+}
+
 // Passes the "1:" of "1:04-cv-12", or the "1-" of "1-04-cv-12".
-fn eat_office(edit cursor: Cursor) -> Office? {
+fn eat_office(edit cursor: Cursor, allows_space: Bool) -> Office? {
   var rest = cursor
   digits = try rest.eat_digits()
-  has_separator = rest.eat(":") or (digits.size == 1 and rest.eat("-"))
-  if not has_separator or not rest.sees_joined(:digits) { return none }
+  is_office = if rest.eat(":") {
+    allows_space or rest.peek()?.is_joined == true
+  } else {
+    digits.size == 1 and rest.eat("-") and rest.sees_joined(:digits)
+  }
+
+  if not is_office { return none }
   office = try Office.of(try digits.parse_digits(10))
   cursor = rest
   office
@@ -141,20 +175,33 @@ fn eat_serial(edit cursor: Cursor) -> Serial? {
   digits.parse_digits(10) else fail Garbled {}
 }
 
-// Is true after the "12" of "12 34", "12,345", "12l4" or "12O", each of which is a damaged serial.
+// Is true after the "12" of "12 34", "12,345", "12|4", "12l4" or "12O", each of which is a damaged
+// serial.
 fn sees_more_of_serial(cursor: Cursor) -> Bool {
   next = cursor.peek() else return false
+  looks_like_digits = next.text.bytes.all(letter => "OoIl".has(letter))
   match next.class {
     // A year, or the "2d" of "2d Cir.", may follow a serial.
     :digits => not is_full_year(next.text) and not cursor.sees_joined(:word, 1)
-    :word => next.is_joined
-      and (cursor.sees_joined(:digits, 1) or next.text.bytes.all(letter => "OoIl".has(letter)))
-    :mark => next.text is "," | "\u{fffd}"
-      and cursor.peek(1) is some(after)
-      and after.class is :digits
-      and after.is_joined
-      and not (next.text == "," and is_full_year(after.text))
+    :word if not next.is_joined => looks_like_digits and cursor.sees_joined(:digits, 1)
+    :word => looks_like_digits or cursor.sees_joined(:digits, 1) or sees_blot_and_digits(cursor)
+    :mark =>
+      (next.is_joined or next.text is not "*" | "#" | "¶" | "§") and sees_blot_and_digits(cursor)
   }
+}
+
+// Is true at a few stray characters that run into more digits. Those may instead pick a defendant,
+// as in "12-3" or "12(3)", or be a year or the next docket.
+fn sees_blot_and_digits(cursor: Cursor) -> Bool {
+  var rest = cursor
+  while rest.peek() is some(token) and token.class is not :digits {
+    if token.text is "-" | "(" or token.text.char_count() > 1 { return false }
+    rest.advance()
+    if rest.peek()?.is_joined != true { return false }
+  }
+
+  digits = rest.eat_digits() else return false
+  cursor.sees_mark("\u{fffd}") or not (is_full_year(digits) or rest.sees_mark("-"))
 }
 
 fn sees_dash_and_digits(cursor: Cursor) -> Bool {

@@ -50,6 +50,7 @@ test "an office is kept, and a judge's initials aren't" {
 }
 
 expect number_in(each("MDL No. 875", "MDL-875", "M.D.L. Docket No. 875", "MDL 0875")) == "mdl-875"
+expect number_in(each("3:CV-94-12", "No. 3:CV94-12")) == "3:94-cv-12"
 expect number_in("2:01-md-00875") == "2:01-md-875"
 
 test "a bare number needs a label, or a place where only a docket can be" {

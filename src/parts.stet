@@ -4,11 +4,13 @@ import ./numbers { Number, eat_label, eat_number }
 import ./tokens { Cursor, Token }
 
 // - `more_numbers`: the number before this begins a list, whose others may not be readable.
+// - `end_of_number`: a number whose beginning can't be read, such as "H-01-cv-3624".
 // - `history`: a word that brings in another decision.
 // - `other_label`: words such as "ECF No.", after which a number isn't a docket's.
 pub type Part =
   | number(Number)
   | more_numbers
+  | end_of_number
   | court(CourtName)
   | history
   | bankruptcy
@@ -47,7 +49,8 @@ pub fn split(citation: Str) -> List<Part> {
   while cursor.peek() is not none {
     start = cursor
     if eat_number(edit cursor, allows_bare) is some(number) {
-      parts.push(:number(number))
+      is_whole = number is :mdl(_) or has_label(start, cursor) or not ends_with_head(parts, start)
+      parts.push(if is_whole { :number(number) } else { :end_of_number })
       follows_number = true
       skip_suffixes(edit cursor)
       if cursor.has_passed("nos", start) and continues_list(cursor) { parts.push(:more_numbers) }
@@ -63,6 +66,26 @@ pub fn split(citation: Str) -> List<Part> {
   }
 
   parts
+}
+
+fn has_label(start: Cursor, end: Cursor) -> Bool {
+  ["no", "nos", "number", "case", "docket", "#"].any(label => end.has_passed(label, start))
+}
+
+// Is true if the number at the cursor seems to have begun in the parts before it, as it does in
+// "H-01-cv-3624", "l:04-cv-12" and "No. 1 04-cv-12".
+fn ends_with_head(parts: [Part], cursor: Cursor) -> Bool {
+  link = if parts.last() is some(:mark(mark)) { mark[..] } else { "" }
+  if link is "," | "(" | ")" { return false }
+
+  head_at = parts.size - if link.is_empty() { 1 } else { 2 }
+  head = parts.get(head_at) else return false
+  is_short = head is :digits or (head is :word(word) and word.text.size <= 3)
+  is_after_label = head_at > 0 and has_word(parts[head_at - 1..head_at], ["no", "nos", "number"])
+  is_attached = link is "-" | ":" | "/" | "\u{fffd}"
+    and cursor.peek(-1)?.is_joined == true
+    and (cursor.peek()?.is_joined == true or (head is :digits and link == ":"))
+  is_short and (is_after_label or is_attached)
 }
 
 fn eat_other(edit cursor: Cursor) -> Part {

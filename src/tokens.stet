@@ -17,7 +17,7 @@ pub fn split(citation: Str) -> List<Token> {
   var tokens = List<Token>(), is_joined = false
 
   // Text from a word processor has no-break spaces, soft hyphens and several kinds of dash.
-  for char in unicode.nfkc(citation).chars {
+  for char in unicode.nfkc(without_footnotes(citation)).chars {
     if unicode.is_default_ignorable(char) { continue }
     if char.is_space() or char == '.' {
       is_joined = false
@@ -38,6 +38,21 @@ pub fn split(citation: Str) -> List<Token> {
   }
 
   tokens
+}
+
+// NFKC would turn a footnote's raised "2" into one more digit of the number before it.
+fn without_footnotes(citation: Str) -> Text {
+  var text = ""
+  for char in citation.chars {
+    text.push_char(if is_footnote_mark(char) { '*' } else { char })
+  }
+
+  text
+}
+
+fn is_footnote_mark(char: Char) -> Bool {
+  is_plain_or_wide = char is '\u{0}'..='\u{7f}' | '\u{ff01}'..='\u{ff5e}'
+  not is_plain_or_wide and unicode.nfkc("{char}").bytes.any(byte => byte.is_digit() or byte == '(')
 }
 
 fn class_of(char: Char) -> Class {
