@@ -32,6 +32,13 @@ test "the end of a name isn't a kind of case" {
   expect normal("Doe v. Roe MD No. 04-12 (D. Md.)") == "mdd 04-12"
 }
 
+test "a citation keeps the kind that it gives, and gets no other" {
+  expect normal(
+    "United States v. Roe{each(", Crim. Action", ", Cr. A.", " Cr.")} No. 04-12 (D. Mass.)"
+  ) == "mad 04-cr-12"
+  expect normal("Doe v. Roe, M.D. No. 04-12 (D. Mass.)") == "mad 04-12"
+}
+
 test "a party or a judge isn't a court" {
   expect normal("Med. Ctr. v. Mad Dog, No. 04-12 (DNH) (N.D.N.Y.)") == "nynd 04-12"
   expect normal("Doe v. Tri-State Med, No. 04-12 (D. Mass.)") == "mad 04-12"
