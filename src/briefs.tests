@@ -175,3 +175,30 @@ test "no character in the middle of a serial cuts it short, or becomes a digit" 
     expect reading("No. 04-cv-12{char} (D. Mass.)") is none | some("mad 04-cv-12")
   }
 }
+
+const kind_words: List<(Text, Text)> = [
+  ("Civil", "cv"),
+  ("Civ.", "cv"),
+  ("Criminal", "cr"),
+  ("Crim.", "cr"),
+  ("Cr.", "cr"),
+  ("Miscellaneous", "mc"),
+  ("Misc.", "mc"),
+  ("Magistrate", "mj"),
+]
+
+test "a kind is kept, with any noun and any label, wherever it stands" {
+  for (word, kind) in kind_words {
+    for noun in ["", " Action", " Act.", " A.", " Case", " Docket"] {
+      for number in ["{word}{noun} No. 04-1234", "{word}{noun} 04-1234"] {
+        for parties in ["", "Doe v. Roe, ", "Doe v. Roe "] {
+          expect reading("{parties}{number} (D. Mass.)") == "mad 04-{kind}-1234"
+        }
+      }
+    }
+
+    for number in ["{word} 04-1234", "04 {word} 1234", "04-1234-{word}", "04-1234 {word}"] {
+      expect reading("No. {number} (D. Mass.)") == "mad 04-{kind}-1234"
+    }
+  }
+}
