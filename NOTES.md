@@ -24,6 +24,7 @@
 - A number with no kind in it, such as `47-48`, counts only after a label such as `No.` or `Civ.`, at the start of the line, after a court that starts the line, or in a list of dockets. Elsewhere it's taken for pages or a date.
 - Up to three capitals after the number, as in `(DNH)`, are a judge's initials and not a court. `(D.N.H.)` is the court.
 - A number that begins with a division's or a judge's letters, such as `H-01-cv-3624`, isn't read. Give it with the office's number. `1: 04-cv-12`, with a space, is read only after `No.`.
+- `-CV` or `-CR` at the end of a number is its kind, but `-MC`, `-MD` or `-MJ` is a judge's initials.
 - A raised footnote mark is no part of a number.
 - Of several moves out of one docket, the latest is followed, even if its date is in the future or before the case arrived. If the latest ones share a date and go to different dockets, the citation is unresolved. If they go to the same one, the first that's listed is shown.
 - A record of an unknown type, or one that doesn't name its docket, makes the citation unresolved, since it could hide a move.

@@ -9,30 +9,39 @@ pub type Number = case(in_district: CaseNumber, on_appeal: CaseNumber) | mdl(Ser
 // A number was found, but reading it would be a guess, as with "04-cv-12l4" from a scanned page.
 pub data Garbled {}
 
-// A longer spelling comes before any that it begins with.
-const kind_spellings: List<(Text, Kind)> = [
-  ("civilaction", :cv),
-  ("civilcase", :cv),
+// Each of these may have a noun after it, as in "Crim. Action", or may follow the number.
+const kind_words: List<(Text, Kind)> = [
   ("civil", :cv),
-  ("civaction", :cv),
-  ("civact", :cv),
-  ("civa", :cv),
   ("civ", :cv),
+  ("criminal", :cr),
+  ("crim", :cr),
+  ("cr", :cr),
+  ("miscellaneous", :mc),
+  ("misc", :mc),
+  ("magistrate", :mj),
+]
+
+// A longer spelling comes before any that it begins with.
+const kind_spellings: List<(Text, Kind)> = with_nouns(kind_words) + [
   ("cv", :cv),
   ("ca", :cv),
   ("c", :cv),
-  ("criminalaction", :cr),
-  ("criminalcase", :cr),
-  ("criminal", :cr),
-  ("crima", :cr),
-  ("crim", :cr),
-  ("cr", :cr),
   ("mdl", :md),
   ("md", :md),
-  ("misc", :mc),
+  ("mbd", :mc),
   ("mc", :mc),
+  ("mag", :mj),
   ("mj", :mj),
 ]
+
+fn with_nouns(words: [(Text, Kind)]) -> List<(Text, Kind)> {
+  var spellings = List<(Text, Kind)>()
+  for (word, kind) in words {
+    for noun in ["action", "act", "a", "case", ""] { spellings.push(("{word}{noun}", kind)) }
+  }
+
+  spellings
+}
 
 // Returns the number that begins at the cursor, and passes it. Pages and dates look like "94-12"
 // too, so that's a number only after a label or a kind, or where `allows_bare` is true.
@@ -71,9 +80,8 @@ fn eat_case_number(edit cursor: Cursor, allows_bare: Bool) -> Number? {
   start = cursor
   says_ca = cursor.sees_spelling("ca")
 
-  // After another word, "C" or "MD" is more likely the end of a name, as in "Jones P.C. No. 94-12".
-  is_name = cursor.sees(:word, -1) and cursor.peek() is some(token) and token.text.size <= 2
-  var leading_kind = if is_name and not allows_bare { none } else { eat_kind(edit cursor) }
+  is_name = not allows_bare and sees_end_of_name(cursor)
+  var leading_kind = if is_name { none } else { eat_kind(edit cursor) }
   has_label = eat_label(edit cursor)
   if has_label { leading_kind = eat_kind(edit cursor) else leading_kind }
   if leading_kind is not none { _ = cursor.eat("-") }
@@ -122,16 +130,30 @@ pub fn eat_kind(edit cursor: Cursor) -> Kind? {
   none
 }
 
+// After another word, "C" or "MD" is more likely the end of a name, as in "Jones P.C. No. 94-12".
+// So is the "M.D." of "Jones, M.D. No. 94-12".
+fn sees_end_of_name(cursor: Cursor) -> Bool {
+  token = cursor.peek() else return false
+  is_short = token.text.size <= 2 and token.text.lower_ascii() is not "cv" | "cr"
+  cursor.sees_spelling("mdno")
+    or (cursor.sees(:word, -1) and (is_short or cursor.sees_spelling("mag")))
+}
+
 // Some courts put the kind last, as in "04-20123-CIV-MORENO".
 fn trailing_kind(cursor: Cursor) -> Kind? {
   var rest = cursor
-  if rest.eat_any(["-civ", "-cv"]) {
-    :cv
-  } else if rest.eat_any(["-crim", "-cr"]) {
-    :cr
-  } else {
-    none
+  if not rest.eat("-") and sees_judge(rest) { return none }
+  if rest.eat("cv") { return :cv }
+  for (word, kind) in kind_words {
+    if rest.eat(word) { return kind }
   }
+
+  none
+}
+
+fn sees_judge(cursor: Cursor) -> Bool {
+  cursor.sees_spelling("magistratejudge")
+    or (cursor.sees_initials() and not cursor.sees_spelling("civ"))
 }
 
 // Is true after the "10-" of "10-04-cv-12", which was therefore not a year.

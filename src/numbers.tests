@@ -43,6 +43,7 @@ test "a case of another kind isn't taken for a civil one" {
 }
 
 expect number_in("No. 94-12-CV") == "94-cv-12"
+expect number_in("No. 94-12{each(" CR", "-MC", " Magistrate Judge Roe")}") == "94-12"
 
 test "an office is kept, and a judge's initials aren't" {
   expect number_in(each("2:04-cv-00012-JSR", "2:04cv12JSR", "No. 2-04-CV-12", "Civ. No. 2:04-12"))
