@@ -184,6 +184,20 @@ test "a list whose later numbers are cut short isn't taken for its first docket"
   expect normalize("{list} (D. Mass.)") fails :several_numbers
 }
 
+test "a second docket isn't dropped" {
+  numbers = each(
+    "Nos. 04-20123-CIV-MORENO, 04-20124-CIV-MORENO",
+    "Nos. 04-12 (Lead), 04-13 (Con)",
+    "94 Civ. 1234 & 1235",
+    "No. 04-12 c/w 04-13",
+  )
+  expect normalize("S.D. Fla. {numbers}") fails :several_numbers
+}
+
+test "an MDL isn't followed in place of a case whose number can't be read" {
+  expect normalize("MDL No. 875, {each("No. H-01-3624", "Civ. A. No. 1234")} (S.D. Tex.)") fails _
+}
+
 test "a list of other things doesn't hide the one docket" {
   expect normal("No. 04-12, {each("13 F.3d 4", "ECF Nos. 3, 4", "MDL Nos. 875, 876")} (D. Mass.)")
     == "mad 04-12"
