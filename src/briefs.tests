@@ -202,3 +202,42 @@ test "a kind is kept, with any noun and any label, wherever it stands" {
     }
   }
 }
+
+// ## Several dockets
+
+test "two dockets are refused, however they're dressed and linked" (word: MadeUp) {
+  name = "{word}".upper_ascii()
+  for label in ["No. ", "Nos. ", "Civ. A. No. ", ""] {
+    for tail in ["", "-{name}", "-CIV-{name}", " JSW", " ({word})", "(L)", " JSW (AJWx)"] {
+      for link in [
+        ", ",
+        "; ",
+        " & ",
+        " and ",
+        " or ",
+        " to ",
+        " - ",
+        " c/w ",
+        ", consolidated with ",
+      ] {
+        for second in ["04-1235{tail}", "-1235", "1235"] {
+          expect reading("D. Mass. {label}04-1234{tail}{link}{second}") is none
+          expect reading("{label}04-1234{tail}{link}{second} (D. Mass.)") is none
+        }
+      }
+    }
+  }
+
+  expect reading("MDL {each("", "No. ")}875{each(", ", " & ")}876 (E.D. Pa.)") is none
+}
+
+test "a line with a case's number is never read as its MDL" (letter: Letter) {
+  capital = "{Char(letter)}".upper_ascii()
+  numbers = ["{capital}-01-3624", "01-z{Char(letter)}-3624", "No. {capital}3624", "No. 3624"]
+  for number in numbers {
+    for label in ["", "Case ", "Civ. A. "] {
+      expect reading("In re Roe, MDL No. 875, {label}{number} (S.D. Tex.)") != "jpml mdl-875"
+      expect reading("In re Roe, {label}{number}, MDL No. 875 (S.D. Tex.)") != "jpml mdl-875"
+    }
+  }
+}
