@@ -11,6 +11,7 @@ pub table Unreadable | message: Str {
   garbled_number     | "the docket number is garbled, or is a range"
   partial_number     | "the docket number begins with something other than an office or a year"
   several_numbers    | "there's more than one docket number, so give each its own line"
+  unread_case        | "the case's own number can't be read, and it may have left its MDL"
   no_court           | "no federal district court or court of appeals was found"
   several_courts     | "there's more than one court"
   doubtful_court     | "the court is in doubt, so give its name alone, in parentheses"
@@ -56,6 +57,7 @@ fn number_meant(line: [Part]) -> Number {
   cases = mentioned.keys().filter(number => number is :case(_, _))
   meant = only(if cases.is_empty() { mentioned.keys() } else { cases })
   if list_heads.has(meant) { fail Unreadable.several_numbers }
+  if meant is :mdl(_) and line.has(:unread_number) { fail Unreadable.unread_case }
   meant
 }
 

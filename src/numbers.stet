@@ -187,7 +187,7 @@ fn year_of(digits: Str) -> Year? {
   (try digits.parse_digits(10)) % 100
 }
 
-fn is_full_year(digits: Str) -> Bool {
+pub fn is_full_year(digits: Str) -> Bool {
   digits.size == 4 and (digits.starts_with("19") or digits.starts_with("20"))
 }
 

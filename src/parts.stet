@@ -1,16 +1,18 @@
 // Says what each stretch of a citation is: a docket number, a court, or something between them.
 import ./court_names { CourtName, date_words, eat_court }
-import ./numbers { Number, eat_label, eat_number }
+import ./numbers { Number, eat_kind, eat_label, eat_number, is_full_year }
 import ./tokens { Cursor, Token }
 
 // - `more_numbers`: the number before this begins a list, whose others may not be readable.
 // - `end_of_number`: a number whose beginning can't be read, such as "H-01-cv-3624".
+// - `unread_number`: what comes next may be a case's number, in a form that isn't known.
 // - `history`: a word that brings in another decision.
 // - `other_label`: words such as "ECF No.", after which a number isn't a docket's.
 pub type Part =
   | number(Number)
   | more_numbers
   | end_of_number
+  | unread_number
   | court(CourtName)
   | history
   | bankruptcy
@@ -53,13 +55,17 @@ pub fn split(citation: Str) -> List<Part> {
       parts.push(if is_whole { :number(number) } else { :end_of_number })
       follows_number = true
       skip_suffixes(edit cursor)
-      if cursor.has_passed("nos", start) and continues_list(cursor) { parts.push(:more_numbers) }
+      if continues_list(cursor, is_plural: cursor.has_passed("nos", start)) {
+        parts.push(:more_numbers)
+      }
+
       allows_bare = eat_separator(edit cursor)
     } else if eat_court(edit cursor, follows_number) is some(name) {
       parts.push(:court(name))
       _ = eat_separator(edit cursor)
       allows_bare = start.is_at_start()
     } else {
+      if sees_unread_number(cursor) { parts.push(:unread_number) }
       parts.push(eat_other(edit cursor))
       allows_bare = false
     }
@@ -132,12 +138,52 @@ fn eat_separator(edit cursor: Cursor) -> Bool {
   cursor.eat_any(["and", "&"]) or has_mark
 }
 
-// Is true after the first number of "Nos. 04-12, -13" or "Nos. 04-12 to 04-15".
-fn continues_list(cursor: Cursor) -> Bool {
+const list_links: [Str] = ["to", "through", "or", "c/w", "consolidatedwith"]
+
+// Is true after the first number of "Nos. 04-12, -13" or "No. 04-12 (Lead) c/w 04-13".
+fn continues_list(cursor: Cursor, is_plural: Bool) -> Bool {
   var rest = cursor
-  has_link = eat_separator(edit rest) or rest.eat_any(["to", "through"])
+  while eat_ornament(edit rest) {}
+  has_separator = eat_separator(edit rest)
+  has_link = rest.eat_any(list_links) or rest.eat("-") or has_separator
   _ = rest.eat("-")
-  has_link and rest.sees(:digits)
+  digits = rest.eat_digits() else return false
+
+  // After "No.", the digits may instead begin a date, a reporter's volume or a circuit.
+  is_other = is_full_year(digits)
+    or rest.sees_mark("/")
+    or (rest.sees(:word) and not rest.sees_spelling("and"))
+  has_link and (is_plural or not is_other)
+}
+
+// Passes one of the things that courts add to a number, such as "-MORENO", " JSW" or "(Lead)".
+fn eat_ornament(edit cursor: Cursor) -> Bool {
+  if cursor.sees_mark("-") and (cursor.sees_joined(:word, 1) or cursor.sees_joined(:digits, 1)) {
+    cursor.advance(2)
+  } else if cursor.sees_mark("(") and cursor.sees_mark(")", 2) {
+    cursor.advance(3)
+  } else if cursor.sees_initials() {
+    cursor.advance()
+  } else {
+    return false
+  }
+
+  true
+}
+
+// Is true at "H-01-3624" or "04-ml-12", or at a phrase such as "Civ. No. 1234" or "No. M 21".
+fn sees_unread_number(cursor: Cursor) -> Bool {
+  has_dashes = cursor.sees_mark("-", 1) and cursor.sees_mark("-", 3) and cursor.sees(:digits, 4)
+  if has_dashes and cursor.sees(:word) != cursor.sees(:word, 2) { return true }
+
+  // These are parts of names: "Flight No. 007" and "In re Asbestos (No. 2)".
+  if cursor.sees(:word, -1) or cursor.sees_mark("(", -1) { return false }
+  var rest = cursor
+  _ = eat_kind(edit rest)
+  if not eat_label(edit rest) or rest.sees_spelling("mdl") { return false }
+  if rest.sees_initials() { rest.advance() }
+  _ = rest.eat("-")
+  rest.sees(:digits)
 }
 
 // ## Runs of words
