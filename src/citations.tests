@@ -92,6 +92,18 @@ test "the number of a filing or a rule isn't a docket" {
   expect normalize("{thing} No. 15-3 (D. Mass.)") fails :no_number
 }
 
+test "a bankruptcy, a law or a year isn't taken for a district court's docket or an MDL" {
+  citation = each(
+    "Bk. No. 04-12 (D. Del.)",
+    "No. 04-12-BKC-AJC (S.D. Fla.)",
+    "BAP No. 04-12 (9th Cir.)",
+    "Pub. L. No. 98-353, 9 F. Supp. 2d 8 (D. Mass.)",
+    "In re Roe, 9 F. Supp. 2d 8 (J.P.M.D.L. 1991)",
+    "In re Roe MDL 2004 WL 1234 (E.D. Pa.)",
+  )
+  expect normalize(citation) fails _
+}
+
 test "a bare number is read only where a docket belongs" {
   expect normal(each("04-12 (D. Mass.)", "D. Mass., 04-12", "D. Mass.: 04-12")) == "mad 04-12"
   expect normalize("9 F. Supp. 2d 8 (D. Mass.){each(",", ", aff'd")} 47-48") fails :no_number
