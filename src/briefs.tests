@@ -241,3 +241,41 @@ test "a line with a case's number is never read as its MDL" (letter: Letter) {
     }
   }
 }
+
+// ## Numbers that aren't dockets
+
+test "a bankruptcy's number is refused, whatever noun its label has" (noun: MadeUp) {
+  words: [Str] = [
+    "Bankruptcy", "Bankr.", "Bkrtcy.", "Bk.", "Bky.", "BKC", "Adversary", "Adv.", "B.A.P.",
+    "Chapter 7", "Ch. 11", "Ch. 13",
+  ]
+  for word in words {
+    for label in ["No.", "Case No.", "{noun} No.", "{noun} Number"] {
+      expect reading("In re Roe, {word} {label} 04-12 (D. Del.)") is none
+    }
+  }
+
+  for number in ["04-12-BK", "04-12-bk", "04-12-BKC-AJC", "04-12 BKC", "04-12 (Bankruptcy)"] {
+    expect reading("No. {number} (D. Del.)") is none
+  }
+
+  expect reading("No. 04-12 ({each("Bankruptcy, D. Del.", "9th Cir.) (B.A.P.")})") is none
+}
+
+test "a reference to something else is no docket, and doesn't hide one" {
+  reference = each(
+    "Pub. L. No. 98-353",
+    "Public Law No. 98-353",
+    "H.R. Rep. No. 95-595",
+    "Document No. 15-3",
+    "Docket Entry No. 15-3",
+    "12 Misc. 2d 45",
+    "12 C.A. 4th 45",
+    "In MDL 2004 WL 1234",
+    "In MDL 2004 U.S. Dist. LEXIS 1234",
+    "J.P.M.D.L. 1991",
+    "Jud. Pan. MDL 1991",
+  )
+  expect reading("D. Mass., {reference}") is none
+  expect reading("D. Mass. No. 04-cv-12, {reference}") == "mad 04-cv-12"
+}
