@@ -17,7 +17,7 @@
 ## Other rules
 - Blank lines are skipped. A citation that's repeated gets an entry each time.
 - A court that belongs to another decision on the line is ignored. That's one on the other side of words such as `aff'd` or `, appeal docketed`, of a second case's name, or of parentheses that could name another court. A court in parentheses before the number counts only if it begins the line, or no words come between them.
-- A line that mentions a bankruptcy court or an adversary proceeding is unresolved.
+- A line that mentions a bankruptcy's number, court or appellate panel, or an adversary proceeding, is unresolved.
 - A circuit's name, or `District of Columbia`, could be a state or local court's. So it's unresolved if other words stand beside it, even across a comma, as in `La. Ct. App., 1st Cir.`. A date, the case's name and the federal court's own title don't count.
 - A line with two docket numbers or two courts, a shortened list such as `Nos. 04-12, -13` or `94 Civ. 12 & 13`, or a damaged number such as `04-cv-12l4`, is unresolved and never guessed at.
 - If a line has both an MDL number and a case's own number, the case is followed. If the case's number can't be read, the citation is unresolved.

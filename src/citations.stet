@@ -1,10 +1,12 @@
 // Finds the one docket that a loosely written citation names. Where there's doubt it refuses,
 // because a wrong guess would be reported as some other case's history.
+import ./bankruptcies
 import ./clauses
 import ./courts { Court }
 import ./dockets { Docket }
 import ./numbers { Garbled, Number }
 import ./parts { Part }
+import ./tokens
 
 pub table Unreadable | message: Str {
   no_number          | "no docket number was found"
@@ -31,8 +33,10 @@ pub proof fn normalizing_twice_changes_nothing(citation: Str) {
 }
 
 fn read_loosely(citation: Str) -> Docket {
-  line = parts.split(citation) catch Garbled(_) { fail Unreadable.garbled_number }
-  if line.has(:bankruptcy) { fail Unreadable.bankruptcy }
+  all_tokens = tokens.split(citation)
+  if bankruptcies.is_mentioned(all_tokens) { fail Unreadable.bankruptcy }
+
+  line = parts.split(all_tokens) catch Garbled(_) { fail Unreadable.garbled_number }
   if line.has(:end_of_number) { fail Unreadable.partial_number }
 
   meant = number_meant(line)

@@ -47,9 +47,8 @@ test "a party or a judge isn't a court" {
 }
 
 test "a bankruptcy or state court isn't taken for a federal one of a similar name" {
-  expect normalize(
-    "No. 04-12 ({each("B.A.P. 9th Cir.", "9th Cir. BAP", "Cal. Super. Ct.")} 2004)"
-  ) fails :no_court
+  expect normalize("No. 04-12 (Cal. Super. Ct. 2004)") fails :no_court
+  expect normalize("No. 04-12 ({each("B.A.P. 9th Cir.", "9th Cir. BAP")} 2004)") fails :bankruptcy
   court = each("Bankr. S.D.N.Y.", "Bankruptcy Court for the Southern District of New York")
   expect normalize("No. 04-12 ({court} 2004)") fails :bankruptcy
 }

@@ -73,7 +73,10 @@ fn eat_mdl(edit cursor: Cursor) -> Serial? {
   _ = eat_label(edit cursor)
   _ = cursor.eat("-")
   serial = try eat_serial(edit cursor)
-  if sees_dash_and_digits(cursor) { none } else { serial }
+
+  // In "Roe MDL 2004 WL 1234", the digits begin a citation of a database.
+  is_year = cursor.sees_spelling("wl") or cursor.sees_spelling("usdistlexis")
+  if is_year or sees_dash_and_digits(cursor) { none } else { serial }
 }
 
 fn eat_case_number(edit cursor: Cursor, allows_bare: Bool) -> Number? {
@@ -103,6 +106,7 @@ fn eat_case_number(edit cursor: Cursor, allows_bare: Bool) -> Number? {
     return none
   }
 
+  if not has_dash and sees_ordinal(cursor) { return none }  // "12 Misc. 2d 45" is a reporter.
   if inner_kind is none and sees_year_kind_and_serial(cursor) { fail Garbled {} }
   serial = try eat_serial(edit cursor)
   kind = inner_kind else leading_kind else trailing_kind(cursor)
@@ -154,6 +158,10 @@ fn trailing_kind(cursor: Cursor) -> Kind? {
 fn sees_judge(cursor: Cursor) -> Bool {
   cursor.sees_spelling("magistratejudge")
     or (cursor.sees_initials() and not cursor.sees_spelling("civ"))
+}
+
+fn sees_ordinal(cursor: Cursor) -> Bool {
+  cursor.sees_joined(:word, 1) and cursor.peek(1)?.text is some("d" | "th")
 }
 
 // Is true after the "10-" of "10-04-cv-12", which was therefore not a year.

@@ -15,16 +15,16 @@ pub type Part =
   | unread_number
   | court(CourtName)
   | history
-  | bankruptcy
   | date_word
   | other_label
   | word(Token)
   | digits
   | mark(Text)
 
-// After one of these words, "No. 12-3" isn't a docket.
+// After one of these words, "No. 12-3" isn't a docket, and nor is the year of "(J.P.M.D.L. 1991)".
 const other_numbered_things: [Str] = [
-  "ecf", "doc", "dkt", "order", "exhibit", "ex", "local", "rule",
+  "ecf", "doc", "dkt", "order", "exhibit", "ex", "local", "rule", "document", "docketentry",
+  "publ", "publiclaw", "rep", "jpmdl", "panmdl",
 ]
 
 // These words bring in another decision, as in "aff'd, 12 F.3d 4 (1st Cir.)". A court on one side
@@ -36,14 +36,7 @@ const history_words: [Str] = [
   "appealdocketed", "appealfiled", "consolidatedinto", "consolidatedwith",
 ]
 
-// A bankruptcy court shares its district's name, but numbers its own cases.
-const bankruptcy_words: [Str] = [
-  "bankr", "bkrtcy", "bankruptcycourt", "bankruptcycase", "bankruptcyno", "advno", "advpro",
-  "advproc", "adversaryno", "adversaryproceeding",
-]
-
-pub fn split(citation: Str) -> List<Part> {
-  all_tokens = tokens.split(citation)
+pub fn split(all_tokens: [Token]) -> List<Part> {
   var cursor = Cursor.new(all_tokens), parts = List<Part>(), follows_number = false
 
   // A bare number may begin the citation, follow a court that begins it, or continue a list.
@@ -95,7 +88,6 @@ fn ends_with_head(parts: [Part], cursor: Cursor) -> Bool {
 }
 
 fn eat_other(edit cursor: Cursor) -> Part {
-  if cursor.eat_any(bankruptcy_words) { return :bankruptcy }
   if cursor.eat_any(history_words) { return :history }
   if cursor.eat_any(date_words) { return :date_word }
   if cursor.eat_any(other_numbered_things) {
