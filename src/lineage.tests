@@ -243,3 +243,12 @@ test "records that are cut short are asked for again, and never believed" {
   expect arrival_times(1, [steps]).size == 2
   expect answer_to(steps) is :missed(:unavailable(_))
 }
+
+// Gives no length, so only the closed connection shows where the body ends.
+fn without_length(body: Str) -> List<Step> {
+  [test_peers.send(0, "HTTP/1.0 200 OK\r\n\r\n{body}"), Step { after_ms: 10, action: :close }]
+}
+
+test "records that are cut short are asked for again, even if no length was promised" {
+  expect arrival_times(1, [without_length(`{"docket": "jpml mdl-1", "rec`)]).size == 2
+}
