@@ -252,3 +252,17 @@ fn without_length(body: Str) -> List<Step> {
 test "records that are cut short are asked for again, even if no length was promised" {
   expect arrival_times(1, [without_length(`{"docket": "jpml mdl-1", "rec`)]).size == 2
 }
+
+test "however a reply is framed, it's asked for again just when it's cut short" {
+  size = each(0..=no_moves.size)
+  sent = no_moves[..size]
+  is_whole = size == no_moves.size
+  chunks = if is_whole { "{sent}\r\n0\r\n\r\n" } else { sent }
+  message = each(
+    "HTTP/1.1 200 OK\r\ncontent-length: {no_moves.size}\r\n\r\n{sent}",
+    "HTTP/1.1 200 OK\r\ntransfer-encoding: chunked\r\n\r\n{no_moves.size.hex(2)}\r\n{chunks}",
+    "HTTP/1.1 200 OK\r\n\r\n{sent}",
+  )
+  steps: List<Step> = [test_peers.send(0, message), Step { after_ms: 10, action: :close }]
+  expect arrival_times(1, [steps]).size == if is_whole { 1 } else { 2 }
+}
