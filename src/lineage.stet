@@ -53,7 +53,7 @@ pub fn Server.look_up(self, docket: Docket) -> Answer {
     truncate_body: true,  // Otherwise an error whose body breaks off would lose its Retry-After.
   }
 
-  result = web.with_retries(call, retry, () => @send_in_turn(docket, call))
+  result = web.with_retries(call, retry, () => detect_cut(@send_in_turn(docket, call)))
   :response(response) = result else return :missed(:unavailable(result.describe()))
 
   // `with_retries` doesn't make up a 200, so these are bytes that one of the tries got.
@@ -93,6 +93,19 @@ fn Server.send_in_turn(self, docket: Docket, call: web.Request) -> web.SendResul
   }
 
   result
+}
+
+// A body with no length ends when the connection closes, so only its JSON can show that it broke
+// off.
+fn detect_cut(take sent: web.SendResult) -> web.SendResult {
+  if sent is :response(response)
+      and response.status == 200
+      and response.maybe_truncated
+      and not response.truncated {
+    _ = json.parse(response.body) catch _ { return :truncated(200, :ended_early) }
+  }
+
+  sent
 }
 
 data Reply is Json { docket: Place, records: List<Record> }
