@@ -43,6 +43,10 @@ pub fn Server.look_up(self, docket: Docket) -> Answer {
   claim before Server.send_in_turn(_, asked, _) { asked == docket }
   claim if result is :found(stop) { was_received(stop) }
 
+  // It's the server that says a docket is unknown or ambiguous, since those answers are cached.
+  claim if result is :missed(:unknown) { got_status(404) }
+  claim if result is :missed(:ambiguous) { got_status(409) }
+
   // The client never makes a further request by itself, which would be out of turn.
   claim before web.Client.send(api, _, request) { sends_once(api) and request.max_redirects == 0 }
 
@@ -71,12 +75,13 @@ pub fn Server.look_up(self, docket: Docket) -> Answer {
 fn Server.send_in_turn(self, docket: Docket, call: web.Request) -> web.SendResult {
   claim before web.Client.send(_, _, _) { rate_limit.wait_for_turn returned _ }
   claim web.Client.send.calls.size <= 1
+  claim never uses network except [web.Client.send]
   claim if result is :response(response) { was_sent_back(response) }
 
   // After every request, the limiter is paused for the gap, and for any Retry-After.
   claim after web.Client.send(_, _, _) returned _ { Pace.pause(@gap) called }
   claim if result is :response(response) {
-    any now: Moment {
+    any Clock.now() returned now {
       if response.retry_after(now) is some(wait) { Pace.pause(wait) called }
     }
   }
@@ -113,6 +118,7 @@ data Reply is Json { docket: Place, records: List<Record> }
 fn read_reply(body: [u8]) -> Answer {
   // Every record in the reply counts, and a reply is refused only if it isn't what README.md gives.
   claim if result is :found(stop) { says(body, stop) }
+  claim result is :found(_) | :missed(:unreadable(_))
   claim if json.decode<Reply>(body) returns reply {
     (result is :found(_)) == (reply.docket is :docket(_))
   }
@@ -149,6 +155,10 @@ spec fn was_sent_back(response: web.Response) -> Bool {
       and it.truncated == response.truncated
       and it.body == response.body
   }
+}
+
+spec fn got_status(status: u16) -> Bool {
+  any web.Client.send(_, _, _) returned sent { sent is :response(it) and it.status == status }
 }
 
 spec fn sends_once(api: web.Client) -> Bool {

@@ -217,6 +217,14 @@ test "Retry-After holds back the next docket after a status that isn't retried" 
   expect times.size == 2 and times[1] - times[0] >= 600_000
 }
 
+test "Retry-After may be a date" {
+  // The simulated clock starts just after 09:00 on this day.
+  head =
+    "HTTP/1.1 429 Busy\r\nretry-after: Mon, 01 Mar 2027 11:00:00 GMT\r\ncontent-length: 0\r\n\r\n"
+  times = arrival_times(1, [[test_peers.send(0, head)]])
+  expect 7_100_000 <= times[1] - times[0] <= 7_200_000
+}
+
 test "Retry-After holds back requests for a day at most" {
   times = arrival_times(1, [busy_for(each(86_400, 999_999))])
   expect 86_400_000 <= times[1] - times[0] < 86_410_000
