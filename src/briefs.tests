@@ -31,6 +31,10 @@ test "ordinary citations are read" {
     ("No. 04-12, 2004 U.S. App. LEXIS 123, at *2 n.3 (9th Cir. 2004) (per curiam)", "ca9 04-12"),
     ("No. 04-12, slip op. (9th Cir., decided Jan. 3, 2004) (en banc)", "ca9 04-12"),
     ("Doe v. Roe, 9th Cir., No. 04-12", "ca9 04-12"),
+    ("Doe v. Roe, Inc., 6th Cir. No. 04-12", "ca6 04-12"),
+    ("No. 04-12, 2004 WL 1 (10th Cir. (Kan.) Jan. 3, 2004)", "ca10 04-12"),
+    ("No. 04-12, 2004 WL 1 (2d Cir.(N.Y.))", "ca2 04-12"),
+    ("No. 04-12, dated Jan. 3, 2004 (D. Mass.)", "mad 04-12"),
     ("9th Cir., In re Roe, No. 04-12", "ca9 04-12"),
     ("No. 04-12-ag, 2d Cir.", "ca2 04-12"),
     ("Brief at 3, Doe v. Roe, 12 F.3d 3 (2d Cir. 2005) (No. 04-12), 2004 WL 1234", "ca2 04-12"),

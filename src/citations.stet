@@ -103,4 +103,9 @@ fn is_qualified(earlier: [Part], later: [Part]) -> Bool {
 
 const court_words: [Str] = ["court", "ct", "app", "appeal", "appeals"]
 
-fn may_qualify(words: [Part]) -> Bool { not words.is_empty() and not parts.is_case_name(words) }
+// These end a party's name, as in "Doe v. Roe, Inc., 6th Cir.".
+const party_words: [Str] = ["inc", "llc", "ltd", "al"]
+
+fn may_qualify(words: [Part]) -> Bool {
+  not (words.is_empty() or parts.is_case_name(words) or parts.has_word(words, party_words))
+}

@@ -39,7 +39,7 @@ fn clause_end(line: [Part], number_at: Int) -> Int {
 
 // These say where in a decision to look, or go on with a party's name.
 const locator_words: [Str] = [
-  "at", "slip", "op", "mem", "order", "p", "pp", "n", "nn", "et", "no", "unpublished",
+  "at", "slip", "op", "mem", "order", "p", "pp", "n", "nn", "et", "no", "unpublished", "dated",
 ]
 
 // Is true where another decision is brought in. Besides the known words, that's any phrase in lower

@@ -23,6 +23,7 @@ pub fn eat_court(edit cursor: Cursor, follows_number: Bool) -> CourtName? {
   court = try eat_longest_name(edit rest)
   if rest.tokens_since(cursor) is [word] and is_person(word, follows_number) { return none }
   if not may_follow_court(rest) { return none }
+  if court.hears_appeals() and cursor.sees_mark("(", -1) { skip_state(edit rest) }
 
   cursor = rest
   certainty: Certainty = match title {
@@ -83,6 +84,19 @@ fn eat_longest_name(edit cursor: Cursor) -> Court? {
   (court, size) = try longest
   cursor.advance(size)
   court
+}
+
+// Passes the "(Kan.)" of "(10th Cir. (Kan.) 2004)", by which Westlaw says where an appeal is from.
+fn skip_state(edit cursor: Cursor) {
+  var rest = cursor, state = ""
+  if not rest.eat("(") { return }
+  while rest.peek() is some(token) and token.class is :word {
+    state.add(token.text)
+    rest.advance()
+  }
+
+  has_district = ["d", "nd", "ed"].any(district => courts.find("{district}{state}") is not none)
+  if has_district and rest.eat(")") { cursor = rest }
 }
 
 pub const date_words: [Str] = [

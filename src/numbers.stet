@@ -146,18 +146,18 @@ fn sees_end_of_name(cursor: Cursor) -> Bool {
 // Some courts put the kind last, as in "04-20123-CIV-MORENO".
 fn trailing_kind(cursor: Cursor) -> Kind? {
   var rest = cursor
-  if not rest.eat("-") and sees_judge(rest) { return none }
+  is_judge = not rest.eat("-") and rest.sees_initials() and not rest.sees_spelling("civ")
+  if is_judge { return none }
   if rest.eat("cv") { return :cv }
   for (word, kind) in kind_words {
-    if rest.eat(word) { return kind }
+    if not rest.eat(word) { continue }
+
+    // "Magistrate Judge Roe" and "Misc. Order" say nothing about the kind.
+    begins_phrase = rest.sees(:word) or rest.sees_mark("'")
+    return if begins_phrase and kind is :mj | :mc { none } else { kind }
   }
 
   none
-}
-
-fn sees_judge(cursor: Cursor) -> Bool {
-  cursor.sees_spelling("magistratejudge")
-    or (cursor.sees_initials() and not cursor.sees_spelling("civ"))
 }
 
 fn sees_ordinal(cursor: Cursor) -> Bool {
@@ -231,7 +231,7 @@ fn sees_blot_and_digits(cursor: Cursor) -> Bool {
   }
 
   digits = rest.eat_digits() else return false
-  cursor.sees_mark("\u{fffd}") or not (is_full_year(digits) or rest.sees_mark("-"))
+  cursor.sees_mark("\u{fffd}") or not (is_full_year(digits) or sees_dash_and_digits(rest))
 }
 
 fn sees_dash_and_digits(cursor: Cursor) -> Bool {

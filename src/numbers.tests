@@ -43,7 +43,18 @@ test "a case of another kind isn't taken for a civil one" {
 }
 
 expect number_in("No. 94-12-CV") == "94-cv-12"
-expect number_in("No. 94-12{each(" CR", "-MC", " Magistrate Judge Roe")}") == "94-12"
+
+test "a judge or a filing after the number isn't its kind" {
+  tail = each(
+    " CR",
+    "-MC",
+    " Magistrate Judge Roe",
+    " - Magistrate Roe",
+    " Magistrate's Report",
+    " Misc. Order",
+  )
+  expect number_in("No. 94-12{tail}") == "94-12"
+}
 
 test "an office is kept, and a judge's initials aren't" {
   expect number_in(each("2:04-cv-00012-JSR", "2:04cv12JSR", "No. 2-04-CV-12", "Civ. No. 2:04-12"))
@@ -65,7 +76,7 @@ expect number_in(
 ) == ""
 
 test "a damaged serial isn't cut short" {
-  serial = each("12l4", "123O", "12 34", "12.34", "12,345", "12\u{fffd}34", "12-14")
+  serial = each("12l4", "123O", "12 34", "12.34", "12,345", "12\u{fffd}34", "12-14", "12|4-JSR")
   expect number_in("04-cv-{serial}") fails Garbled {}
   expect number_in("04-cv-99999999999999999999") fails Garbled {}
   expect number_in("04-cv-12{each(" 2004", ",2004", ", 123 F.3d", " 2d Cir.")}") == "04-cv-12"
