@@ -103,7 +103,9 @@ pub fn Cursor.eat(edit self, spelling: Str) -> Bool {
   var rest = spelling, count = 0
   while not rest.is_empty() {
     token = @peek(count) else return false
-    rest = rest.strip_prefix(token.text.lower_ascii()) else return false
+    head = rest.slice(0, token.text.size) else return false
+    if not head.equals_no_case_ascii(token.text) { return false }
+    rest = rest[head.size..]
     count += 1
   }
 
