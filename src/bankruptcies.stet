@@ -8,8 +8,8 @@ const sure_words: [Str] = [
 
 // These are also in parties' names, so they count only before a label, as in "Adv. Case No.".
 const label_words: [Str] = [
-  "bankruptcy", "bk", "bky", "adversary", "adv", "chapter7", "chapter11", "chapter13", "ch7", "ch11",
-  "ch13",
+  "bankruptcy", "bk", "bky", "adversary", "adv", "chapter7", "chapter11", "chapter13", "ch7",
+  "ch11", "ch13",
 ]
 
 pub fn is_mentioned(all_tokens: [Token]) -> Bool {

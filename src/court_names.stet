@@ -43,7 +43,8 @@ fn is_person(word: Token, follows_number: Bool) -> Bool {
 // But for their periods and capitals, these are D. Md., `med` and D.S.C.
 fn sees_degree(cursor: Cursor) -> Bool {
   match (cursor.peek()?.text, cursor.peek(1)?.text, cursor.peek(2)?.text) {
-    (some("D"), some("M"), some("D")) | (some("M"), some("Ed"), _) | (some("D"), some("Sc"), _) => true
+    (some("D"), some("M"), some("D")) | (some("M"), some("Ed"), _) | (some("D"), some("Sc"), _) =>
+      true
     else => false
   }
 }

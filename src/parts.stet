@@ -104,7 +104,8 @@ fn eat_other(edit cursor: Cursor) -> Part {
   }
 }
 
-// Passes the "-JSR" of "04-cv-12-JSR", the "(JSR)" of "04 Civ. 12 (JSR)" or the "-ag" of "04-12-ag".
+// Passes the "-JSR" of "04-cv-12-JSR", the "(JSR)" of "04 Civ. 12 (JSR)" or the "-ag" of
+// "04-12-ag".
 fn skip_suffixes(edit cursor: Cursor) {
   loop {
     if cursor.sees_mark("-") and (cursor.sees_initials(1) or sees_appeal_type(cursor, 1)) {
