@@ -56,10 +56,10 @@ The numbers are those of the rules in NOTES.md. None of them relies on a check a
 | Rule | Proved | Only tested |
 |-|-|-|
 | 1. Cycles | No chain visits a docket twice, and one that would return to a docket is reported as a cycle that names it. A chain begins at the cited docket, and each later one is the docket that the move before it named. A short number is never completed to another court, year, serial, office or kind. | That a short number is accepted for its full one, so that a return under the shorter name is called a cycle too. |
-| 2. Normalizing | Normalizing a citation twice gives the same court and docket as normalizing it once. | That a loose citation is read as the docket that its author meant, and that a doubtful one is refused. |
+| 2. Normalizing | Normalizing a citation twice gives the same court and docket as normalizing it once. | That a loose citation is read as the docket that its author meant, and that a doubtful one is refused. NOTES.md lists forms that can still be misread. |
 | 3. Consolidations | The move that's taken from a docket's records is its latest move out, and a consolidation is followed to its lead case, never to a member case. | That the server's JSON is read into the right fields. |
 | 4. The rate | Every request first waits for the rate limiter, and the HTTP client is set not to retry, redirect or reuse a connection. After each request the limiter is paused for the gap, and for a response's Retry-After. The gap that's worked out from the rate is long enough. | Reading the rate and the length of a Retry-After, which requests are retried, and that the pauses really keep requests under the rate. That's tried against a scripted server that's slow, busy or drops connections, and on a real socket. |
-| 5. Current dockets | A docket is reported as current only if the server sent a whole 200 reply for it in this run, and no record in that reply takes the case away. Every move in a chain comes from all the records of such a reply, whether it was just fetched or was cached. A chain that reaches a docket with no move out ends there as current, and one is unresolved only for the reason that it gives. | That the server's JSON is read into the right fields, that the right address is asked for, and what any other status or a lost request counts as. |
+| 5. Current dockets | A docket is reported as current only if the server sent a whole 200 reply for it in this run, and no record in that reply takes the case away. Every move in a chain comes from all the records of such a reply, whether it was just fetched or was cached. A chain that reaches a docket with no move out ends there as current, and one is unresolved only for the reason that it gives. | That the server's JSON is read into the right fields, that the right address is asked for, that a good reply is never taken for a failed request, and what any other status or a lost request counts as. |
 | 6. Entries and the cache | Every line that isn't blank gets exactly one entry, in order, made from its own number, text and chain, unless the report can't be written. The cache never has more dockets than its limit, and never gives one docket another's answer. | Splitting the input into lines, that `--cache` sets the limit, and that the cache keeps the most recent dockets and forgets faults. |
 | The exit code | Once the report is written, it's 0 if every citation is current and otherwise 1. It's 3 if a write fails. | Exit code 2. |
 
